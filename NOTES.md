@@ -1,0 +1,20 @@
+# Notes
+
+## Open questions about the spec
+- **Which are "both layouts"?** Taken as the random swaps' and the tabu search's. Today's layout
+  is recounted and shown beside them, which covers the other reading too.
+- **What if the random swaps do better?** Then their layout is accepted, since the designer wants
+  the better plan whoever found it.
+- **May a quiet team share a zone with a loud one?** No. Sharing counts as bordering.
+- **What if today's layout already breaks a rule?** The plan has to mend it within the move limit,
+  even if that means more walking. If no such plan is found, none is presented.
+- **May a team be split between zones?** No. A designer who wants that lists it as two teams.
+
+## Rules that must always hold
+1. No zone holds more people than it has desks.
+2. A quiet team never borders a loud one.
+3. The running score always equals a full recount.
+4. The accepted plan never moves more people than the designer allowed.
+5. Every team has a zone, and the plan's walking and people moved are the true figures.
+6. Nobody moves for nothing: if today's layout keeps the rules, a plan that moves anyone has less
+   walking than today.
