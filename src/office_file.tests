@@ -1,0 +1,55 @@
+import ./samples { row_office }
+
+// Returns the message for the sample office after one edit.
+fn refusal(written: Str, changed_to: Str) -> Text {
+  _ = parse(row_office.replace(written, changed_to)) catch e { return e.message }
+  "accepted"
+}
+
+test "names become numbers, and each zone borders itself" {
+  parsed = parse(row_office)
+  expect parsed.today() == [0, 1, 2, 2]
+  expect parsed.teams.map(team => team.noise) == [:loud, :normal, :normal, :quiet]
+  expect parsed.walkways[1] == Walkway { first: 1, second: 2, meters: 20 }
+  expect parsed.borders.rows == [[1, 1, 0], [1, 1, 1], [0, 1, 1]]
+  expect parsed.trips.rows[0] == [0, 0, 5, 1]
+}
+
+test "trips that are listed in both directions are added up" {
+  parsed = parse(row_office.replace(`["Sales", "Legal"]`, `["Support", "Sales"]`))
+  expect parsed.trips.rows[0] == [0, 0, 6, 0]
+}
+
+test "a mistake in a name is refused" {
+  expect refusal(`"Design"`, `"Sales"`) == `two teams are named "Sales"`
+  expect refusal(`"Middle"`, `" "`) == "a zone has no name"
+  expect refusal(`"zone": "West"`, `"zone": "west"`)
+    == `the team "Sales" names an unknown zone, "west"`
+  expect refusal(`"East"]]`, `"Roof"]]`) == `a border names an unknown zone, "Roof"`
+  expect refusal(`"East"],`, `"Roof"],`) == `a walkway names an unknown zone, "Roof"`
+  expect refusal(`"Legal"]`, `"Law"]`) == `a contact names an unknown team, "Law"`
+  expect refusal(`"Legal"]`, `"Sales"]`) == `a contact names "Sales" twice`
+}
+
+test "a misspelled field can't turn a quiet team into a normal one" {
+  expect refusal(`"noise": "quiet"`, `"nosie": "quiet"`).contains("nosie")
+  expect refusal(`"quiet"`, `"silent"`).contains("teams[3].noise")
+}
+
+test "a number that's out of range is refused" {
+  expect refusal(`"desks": 6`, `"desks": -1`).contains("zones[0].desks")
+  expect refusal(`"people": 4`, `"people": 0`).contains("teams[0].people")
+  expect refusal(`"meters": 10`, `"meters": 1.5`).contains("walkways[0].meters")
+
+  too_many = "the people, meters or trips are too many to add up"
+  expect refusal(`"people": 3`, `"people": 70000000000000000`) == too_many
+  expect refusal(`"meters": 20`, `"meters": 70000000000000000`) == too_many
+  expect refusal(`"trips": 5`, `"trips": 70000000000000000`) == too_many
+}
+
+test "a damaged file is read or refused, and never panics" (position: u16, new_byte: u8?) {
+  var source = copy row_office.bytes
+  index = Int(position) % source.size
+  if new_byte is some(byte) { source[index] = byte } else { source.truncate(index) }
+  _ = parse(source) catch e { expect not e.message.is_empty() }
+}

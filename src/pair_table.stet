@@ -1,0 +1,31 @@
+// A number for each two teams, or each two zones, that doesn't depend on which comes first.
+
+pub type PairTable { pub readonly rows: List<List<Size>> }
+  claim every row in @rows { row.size == @rows.size }
+  claim every a in 0..@rows.size {
+    every b in 0..@rows.size { @rows[a][b] == @rows[b][a] }
+  }
+
+// Makes a table of zeros.
+pub fn PairTable.new(size: Size) -> PairTable {
+  claim result.size() == size
+
+  PairTable { rows: List.filled(size, List.filled(size, Size(0))) }
+}
+
+pub fn PairTable.size(self) -> Size { @rows.size }
+
+pub fn PairTable.at(self, a: Size, b: Size) -> Size { @rows[a][b] }
+
+pub fn PairTable.set(edit self, a: Size, b: Size, value: Size) {
+  claim @size() == (old self).size()
+
+  @rows[a][b] = value
+  @rows[b][a] = value
+}
+
+test "a pair reads the same in either order" {
+  var pairs = PairTable(3)
+  pairs.set(2, 0, 7)
+  expect pairs.rows == [[0, 0, 7], [0, 0, 0], [7, 0, 0]]
+}
