@@ -1,4 +1,7 @@
 // Offices that several modules' tests share.
+import random
+import ./office { Noise, Office, Team, Walkway, Zone }
+import ./pair_table { PairTable }
 
 // Three zones in a row. Sales and Support work together, but sit at the two ends.
 pub const row_office = `
@@ -21,3 +24,36 @@ pub const row_office = `
     ]
   }
   `
+
+// Makes up an office. Its layout today may break either rule, and it may have none that doesn't.
+pub fn random_office(seed: u64, zone_count: Size, team_count: Size) -> Office {
+  var rng = random.new(seed)
+  var teams = List<Team>(), trips = PairTable(team_count)
+  for team in 0..team_count {
+    noise: Noise = match rng.below(6) {
+      0 => :quiet
+      1 => :loud
+      else => :normal
+    }
+
+    people = rng.between(1, 6)
+    teams.push(Team { name: "Team {team}", people, noise, today: rng.below(zone_count) })
+    for other in 0..team {
+      if rng.chance(0.5) { trips.set(team, other, rng.between(1, 20)) }
+    }
+  }
+
+  var zones = List<Zone>(), walkways = List<Walkway>(), borders = PairTable(zone_count)
+  for zone in 0..zone_count {
+    seated = teams.filter(team => team.today == zone).sum(team => team.people)
+    zones.push(Zone { name: "Zone {zone}", desks: max(seated + rng.between(-1, 4), 0) })
+    borders.set(zone, zone, 1)
+    for _ in 0..min(zone, 2) {
+      other = rng.below(zone)
+      walkways.push(Walkway { first: zone, second: other, meters: rng.between(0, 30) })
+      if rng.chance(0.4) { borders.set(zone, other, 1) }
+    }
+  }
+
+  Office { zones, teams, walkways, borders, trips }
+}

@@ -1,0 +1,40 @@
+import ./office_file
+import ./samples { random_office, row_office }
+
+test "Python measures the walks" {
+  expect distances(office_file.parse(row_office)).rows == [[0, 10, 30], [10, 0, 20], [30, 20, 0]]
+}
+
+test "Python's distances match Floyd and Warshall's" (seed: u64) {
+  sample = random_office(seed, zone_count: 7, team_count: 0)
+  var shortest = List.filled_by(7, a => List.filled_by(7, b => if a == b { 0 } else { 1000 }))
+  for way in sample.walkways {
+    shortest[way.first][way.second] = min(shortest[way.first][way.second], way.meters)
+    shortest[way.second][way.first] = shortest[way.first][way.second]
+  }
+
+  for via in 0..7 {
+    for a in 0..7 {
+      for b in 0..7 {
+        shortest[a][b] = min(shortest[a][b], shortest[a][via] + shortest[via][b])
+      }
+    }
+  }
+
+  measured = distances(sample)
+  for a in 0..7 {
+    for b in 0..7 { expect measured.at(a, b) == shortest[a][b] }
+  }
+}
+
+test "a zone that's cut off is named" {
+  var sample = office_file.parse(row_office)
+  sample.walkways.truncate(1)
+  expect distances(sample) fails NoRoute { first: "West", second: "East" }
+}
+
+test "distances that make no sense are refused" {
+  answers: List<List<List<Size?>>> = [[[0, 1]], [[0, 1], [1]], [[0, 1], [2, 0]]]
+  Seating.walking_distances.answer_next(answers[each(0..3)])
+  expect distances(random_office(1, zone_count: 2, team_count: 0)) fails ModuleFault { .. }
+}
