@@ -19,3 +19,26 @@ pub data Office {
 }
 
 pub fn Office.today(self) -> List<Size> { @teams.map(team => team.today) }
+
+// Says whether a layout puts each team in a zone that exists.
+pub fn Office.seats_every_team(self, layout: [Size]) -> Bool {
+  layout.size == @teams.size and layout.all(zone => zone < @zones.size)
+}
+
+// The people that the first `count` teams have in a zone.
+pub spec fn Office.seated(self, layout: [Size], zone: Int, count: Int) -> Int {
+  if count <= 0 or count > @teams.size or count > layout.size { return 0 }
+  last = count - 1
+  @seated(layout, zone, last) + if layout[last] == zone { @teams[last].people } else { 0 }
+}
+
+pub fn Office.people_in(self, layout: [Size], zone: Size) -> Int {
+  claim result == @seated(layout, zone, @teams.size)
+
+  var people = 0
+  for number, team in @teams {
+    if layout[number] == zone { people += team.people }
+  }
+
+  people
+}

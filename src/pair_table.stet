@@ -8,17 +8,20 @@ pub type PairTable { pub readonly rows: List<List<Size>> }
 
 // Makes a table of zeros.
 pub fn PairTable.new(size: Size) -> PairTable {
-  claim result.size() == size
+  claim result.rows.size == size
 
   PairTable { rows: List.filled(size, List.filled(size, Size(0))) }
 }
 
-pub fn PairTable.size(self) -> Size { @rows.size }
+// The same as `at`, but with a value for every pair, as a claim needs.
+pub spec fn PairTable.cell(self, a: Int, b: Int) -> Int {
+  if 0 <= a < @rows.size and 0 <= b < @rows.size { @rows[a][b] } else { 0 }
+}
 
 pub fn PairTable.at(self, a: Size, b: Size) -> Size { @rows[a][b] }
 
 pub fn PairTable.set(edit self, a: Size, b: Size, value: Size) {
-  claim @size() == (old self).size()
+  claim @rows.size == old @rows.size
 
   @rows[a][b] = value
   @rows[b][a] = value

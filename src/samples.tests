@@ -1,7 +1,10 @@
 // Offices that several modules' tests share.
 import random
 import ./office { Noise, Office, Team, Walkway, Zone }
+import ./office_file
+import ./old_module
 import ./pair_table { PairTable }
+import ./score { Floor }
 
 // Three zones in a row. Sales and Support work together, but sit at the two ends.
 pub const row_office = `
@@ -57,3 +60,7 @@ pub fn random_office(seed: u64, zone_count: Size, team_count: Size) -> Office {
 
   Office { zones, teams, walkways, borders, trips }
 }
+
+pub fn measured(office: Office) -> Floor { Floor(office, old_module.distances(office)) }
+
+pub fn row_floor() -> Floor { measured(office_file.parse(row_office)) }

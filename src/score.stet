@@ -1,0 +1,138 @@
+// What a layout's score means, and how to count it from scratch.
+import ./office { Noise, Office }
+import ./pair_table { PairTable }
+
+pub data Score {
+  walking: Int,   // meters a week
+  clashes: Int,   // pairs of a quiet and a loud team that border
+  deskless: Int,  // people beyond their zones' desks
+  moved: Int,     // people who aren't where they sit today
+}
+
+pub fn Score.keeps_rules(self, max_moved: Size) -> Bool {
+  @clashes == 0 and @deskless == 0 and @moved <= max_moved
+}
+
+// An office, with the tables that its layouts are scored by.
+pub type Floor {
+  pub readonly office: Office,
+  pub readonly distances: PairTable,
+  pub readonly opposed: PairTable,  // 1 for a quiet team and a loud one
+}
+
+table are_opposed(first: Noise, second: Noise) -> Bool {
+  :quiet | :loud  => true
+  :loud  | :quiet => true
+  _      | _      => false
+}
+
+pub fn Floor.new(take office: Office, take distances: PairTable) -> Floor {
+  var opposed = PairTable(office.teams.size)
+  for a, first in office.teams {
+    for b, second in office.teams {
+      if are_opposed(first.noise, second.noise) { opposed.set(a, b, 1) }
+    }
+  }
+
+  Floor { office, distances, opposed }
+}
+
+// Walking and clashes are both *pair totals*: each two teams add their weight, times the cost
+// between their zones. For walking those are trips and meters, and for clashes they're whether the
+// teams are opposed and whether the zones border.
+//
+// This is what a team in `zone` would add with the others among the first `count` teams.
+pub spec fn share(
+  weights: PairTable,
+  costs: PairTable,
+  layout: [Size],
+  team: Int,
+  zone: Int,
+  count: Int,
+) -> Int {
+  if count <= 0 or count > layout.size { return 0 }
+  last = count - 1
+  share(weights, costs, layout, team, zone, last)
+    + if last == team { 0 } else { weights.cell(team, last) * costs.cell(zone, layout[last]) }
+}
+
+// The total over each two of the first `count` teams.
+pub spec fn pair_total(weights: PairTable, costs: PairTable, layout: [Size], count: Int) -> Int {
+  if count <= 0 or count > layout.size { return 0 }
+  last = count - 1
+  pair_total(weights, costs, layout, last) + share(weights, costs, layout, last, layout[last], last)
+}
+
+// The people without a desk in the first `count` zones.
+pub spec fn deskless(office: Office, layout: [Size], count: Int) -> Int {
+  if count <= 0 or count > office.zones.size { return 0 }
+  last = count - 1
+  deskless(office, layout, last)
+    + max(office.seated(layout, last, office.teams.size) - office.zones[last].desks, 0)
+}
+
+// The people in the first `count` teams who leave today's zone.
+pub spec fn moved(office: Office, layout: [Size], count: Int) -> Int {
+  if count <= 0 or count > office.teams.size or count > layout.size { return 0 }
+  team = office.teams[count - 1]
+  moved(office, layout, count - 1) + if layout[count - 1] == team.today { 0 } else { team.people }
+}
+
+pub spec fn Floor.is_score_of(self, layout: [Size], score: Score) -> Bool {
+  score.walking == pair_total(@office.trips, @distances, layout, layout.size)
+    and score.clashes == pair_total(@opposed, @office.borders, layout, layout.size)
+    and score.deskless == deskless(@office, layout, @office.zones.size)
+    and score.moved == moved(@office, layout, layout.size)
+}
+
+pub fn count_pairs(weights: PairTable, costs: PairTable, layout: [Size]) -> Int {
+  claim result == pair_total(weights, costs, layout, layout.size)
+
+  var total = 0
+  for a in 0..layout.size {
+    invariant total == pair_total(weights, costs, layout, a)
+
+    for b in 0..a {
+      invariant total
+        == pair_total(weights, costs, layout, a) + share(weights, costs, layout, a, layout[a], b)
+
+      total += weights.at(a, b) * costs.at(layout[a], layout[b])
+    }
+  }
+
+  total
+}
+
+pub fn count_deskless(office: Office, layout: [Size]) -> Int {
+  claim result == deskless(office, layout, office.zones.size)
+
+  var people = 0
+  for number, zone in office.zones {
+    people += max(office.people_in(layout, number) - zone.desks, 0)
+  }
+
+  people
+}
+
+pub fn count_moved(office: Office, layout: [Size]) -> Int {
+  claim result == moved(office, layout, office.teams.size)
+
+  var people = 0
+  for number, team in office.teams {
+    if layout[number] != team.today { people += team.people }
+  }
+
+  people
+}
+
+pub fn Floor.recount(self, layout: [Size]) -> Score {
+  require @office.seats_every_team(layout)
+  claim @is_score_of(layout, result)
+
+  Score {
+    walking: count_pairs(@office.trips, @distances, layout),
+    clashes: count_pairs(@opposed, @office.borders, layout),
+    deskless: count_deskless(@office, layout),
+    moved: count_moved(@office, layout),
+  }
+}
