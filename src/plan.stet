@@ -1,0 +1,113 @@
+// Decides which layout becomes the seating plan. The searches only propose: each layout is counted
+// again from scratch here, and checked against the rules as the designer would word them.
+import ./office { Office }
+import ./score { Floor, Score }
+
+pub spec fn has_desks_for_all(office: Office, layout: [Size]) -> Bool {
+  every zone in 0..office.zones.size {
+    office.seated(layout, zone, office.teams.size) <= office.zones[zone].desks
+  }
+}
+
+pub spec fn keeps_quiet(office: Office, layout: [Size]) -> Bool {
+  layout.size == office.teams.size and every a in 0..layout.size {
+    every b in 0..layout.size {
+      if office.teams[a].noise == :quiet and office.teams[b].noise == :loud {
+        layout[a] != layout[b] and office.borders.cell(layout[a], layout[b]) == 0
+      }
+    }
+  }
+}
+
+pub spec fn is_allowed(office: Office, layout: [Size], max_moved: Int) -> Bool {
+  has_desks_for_all(office, layout)
+    and keeps_quiet(office, layout)
+    and score.moved(office, layout, office.teams.size) <= max_moved
+}
+
+pub type Breach = overfull(zone: Size) | noisy(quiet: Size, loud: Size) | moves_too_many
+
+fn first_breach(office: Office, layout: [Size], max_moved: Size) -> Breach? {
+  require office.seats_every_team(layout)
+  claim (result is none) == is_allowed(office, layout, max_moved)
+
+  for number, zone in office.zones {
+    invariant every done in 0..number {
+      office.seated(layout, done, office.teams.size) <= office.zones[done].desks
+    }
+
+    if office.people_in(layout, number) > zone.desks { return :overfull(number) }
+  }
+
+  for a, first in office.teams {
+    for b, second in office.teams {
+      is_near = layout[a] == layout[b] or office.borders.at(layout[a], layout[b]) != 0
+      if first.noise == :quiet and second.noise == :loud and is_near { return :noisy(a, b) }
+    }
+  }
+
+  if score.count_moved(office, layout) > max_moved { :moves_too_many } else { none }
+}
+
+pub type Source = today | tabu_search | random_swaps
+pub data Candidate { source: Source, layout: List<Size>, score: Score, breach: Breach? }
+
+pub type Comparison {
+  pub readonly floor: read Floor,
+  pub readonly max_moved: Size,
+  pub readonly candidates: List<Candidate>,
+}
+  claim every candidate in @candidates {
+    @floor.office.seats_every_team(candidate.layout)
+      and @floor.is_score_of(candidate.layout, candidate.score)
+      and (candidate.breach is none) == is_allowed(@floor.office, candidate.layout, @max_moved)
+  }
+  // Leaving everyone where they are is always a candidate.
+  claim @candidates.size > 0 and @candidates[0].layout == @floor.office.today()
+  claim @candidates[0].score.moved == 0
+
+fn judge(floor: Floor, max_moved: Size, source: Source, take layout: List<Size>) -> Candidate {
+  breach = first_breach(floor.office, layout, max_moved)
+  Candidate { source, score: floor.recount(layout), layout, breach }
+}
+
+pub fn Comparison.new(floor: Floor, max_moved: Size) -> Comparison {
+  claim result.max_moved == max_moved
+
+  Comparison {
+    floor,
+    max_moved,
+    candidates: [judge(floor, max_moved, :today, floor.office.today())],
+  }
+}
+
+pub fn Comparison.add(edit self, source: Source, take layout: List<Size>) {
+  @candidates.push(judge(@floor, @max_moved, source, layout))
+}
+
+pub fn Comparison.today(self) -> read Candidate { @candidates[0] }
+
+// Returns the allowed layout with the least walking. A tie goes to the one that moves fewer people.
+pub fn Comparison.accepted(self) -> Candidate? {
+  claim if result is some(plan) {
+    @candidates.has(plan)
+      and @floor.office.seats_every_team(plan.layout)
+      and @floor.is_score_of(plan.layout, plan.score)
+      and is_allowed(@floor.office, plan.layout, @max_moved)
+  }
+
+  // An allowed layout is never passed over for a worse one, or for none.
+  claim every other in @candidates {
+    if other.breach is none {
+      result is some(plan) and plan.score.walking <= other.score.walking
+    }
+  }
+
+  // Nobody moves for nothing.
+  claim if result is some(plan) and plan.score.moved > 0 and @today().breach is none {
+    plan.score.walking < @today().score.walking
+  }
+
+  allowed = @candidates.filter(candidate => candidate.breach is none)
+  allowed.min_by(candidate => (candidate.score.walking, candidate.score.moved))
+}

@@ -1,0 +1,33 @@
+import ./office_file
+import ./samples { measured, row_floor, row_office }
+
+// The teams are Sales (loud), Design, Support and Legal (quiet).
+test "each rule is checked, and a layout may meet a limit exactly" {
+  row = office_file.parse(row_office)
+  expect first_breach(row, [0, 2, 1, 2], max_moved: 6) is none
+  expect first_breach(row, [0, 2, 1, 2], max_moved: 5) == :moves_too_many
+  expect first_breach(row, [0, 0, 2, 2], max_moved: 6) == :overfull(0)
+  expect first_breach(row, [0, 1, 2, 0], max_moved: 6) == :noisy(3, 0)
+  expect first_breach(row, [1, 0, 0, 2], max_moved: 12) == :noisy(3, 0)
+}
+
+test "a layout that breaks a rule loses, however little walking it has" {
+  floor = row_floor()
+  var comparison = Comparison(floor, max_moved: 6)
+  comparison.add(:tabu_search, [0, 0, 0, 0])
+  comparison.add(:random_swaps, [0, 2, 1, 2])
+  expect comparison.accepted()?.source == :random_swaps
+}
+
+test "today's layout wins a tie" {
+  floor = measured(office_file.parse(row_office.replace(`"desks": 6`, `"desks": 7`)))
+  var comparison = Comparison(floor, max_moved: 6)
+  comparison.add(:tabu_search, [0, 0, 2, 2])
+  expect comparison.candidates[1].breach is none
+  expect comparison.accepted()?.source == :today
+}
+
+test "nothing is accepted if every layout breaks a rule" {
+  floor = measured(office_file.parse(row_office.replace(`"desks": 6`, `"desks": 3`)))
+  expect Comparison(floor, max_moved: 6).accepted() is none
+}
