@@ -1,5 +1,5 @@
 import ./office_file
-import ./samples { random_office, row_office }
+import ./samples { random_office, row_floor, row_office }
 
 test "Python measures the walks" {
   expect distances(office_file.parse(row_office)).rows == [[0, 10, 30], [10, 0, 20], [30, 20, 0]]
@@ -37,4 +37,24 @@ test "distances that make no sense are refused" {
   answers: List<List<List<Size?>>> = [[[0, 1]], [[0, 1], [1]], [[0, 1], [2, 0]]]
   Seating.walking_distances.answer_next(answers[each(0..3)])
   expect distances(random_office(1, zone_count: 2, team_count: 0)) fails ModuleFault { .. }
+}
+
+test "Python swaps Design with Support, if six people may move" {
+  expect random_swaps(row_floor(), max_moved: 6, tries: 100, seed: 1) == [0, 2, 1, 2]
+  expect random_swaps(row_floor(), max_moved: 5, tries: 100, seed: 1) == [0, 1, 2, 2]
+}
+
+test "Python is told who's quiet and who's loud" {
+  // With these desks and trips, only the noise keeps Legal from swapping with Design.
+  tempting = row_office.replace(`"desks": 5`, `"desks": 6`)
+  for (noise, expected) in [("quiet", [0, 1, 2, 2]), ("normal", [0, 2, 2, 1])] {
+    floor = samples.measured(office_file.parse(tempting.replace("quiet", noise)))
+    expect random_swaps(floor, max_moved: 5, tries: 100, seed: 1) == expected
+  }
+}
+
+test "a layout that loses a team, or makes up a zone, is refused" {
+  answers: List<List<Size>> = [[0, 1, 2], [0, 1, 2, 3]]
+  Seating.random_swaps.answer_next(answers[each(0..2)])
+  expect random_swaps(row_floor(), max_moved: 6, tries: 1, seed: 1) fails ModuleFault { .. }
 }
