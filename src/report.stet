@@ -1,0 +1,78 @@
+// Words the comparison and the seating plan for the designer.
+import unicode
+import ./office { Office }
+import ./plan { Candidate, Comparison, Source }
+
+table title(source: Source) -> Str {
+  :today        => "Today"
+  :tabu_search  => "Tabu search"
+  :random_swaps => "Random swaps"
+}
+
+fn verdict(office: Office, candidate: Candidate) -> Text {
+  breach = candidate.breach else return "kept"
+  match breach {
+    :overfull(number) => {
+      zone = office.zones[number]
+      people = office.people_in(candidate.layout, number).with_noun("person", "people")
+      "broken: {zone.name} has {people} and {zone.desks.with_noun("desk", "desks")}"
+    }
+    :noisy(quiet, loud) =>
+      "broken: {office.teams[quiet].name} (quiet) borders {office.teams[loud].name} (loud)"
+    :moves_too_many => "broken: too many people move"
+  }
+}
+
+pub fn scores(comparison: Comparison) -> Text {
+  var rows: List<List<Text>> = [["Layout", "Meters a week", "People moved", "Rules"]]
+  for candidate in comparison.candidates {
+    rows.push([
+      title(candidate.source),
+      candidate.score.walking.with_commas(),
+      candidate.score.moved.with_commas(),
+      verdict(comparison.floor.office, candidate),
+    ])
+  }
+
+  unicode.format_table(rows, [:left, :right, :right])
+}
+
+// Returns a row for each team in the zone. A corridor, which has no desks, gets none.
+fn zone_rows(office: Office, layout: [Size], number: Size) -> List<List<Text>> {
+  var rows = List<List<Text>>()
+  for index, team in office.teams {
+    if layout[index] != number { continue }
+    label: Text = if team.noise == :normal { team.name } else { "{team.name} ({team.noise.name})" }
+    var row: List<Text> = ["", "", label, "{team.people}"]
+    if team.today != number { row.push(office.zones[team.today].name) }
+    rows.push(row)
+  }
+
+  zone = office.zones[number]
+  if rows.is_empty() {
+    if zone.desks == 0 { return rows }
+    rows.push(["", ""])
+  }
+
+  rows[0][0] = zone.name
+  rows[0][1] = "{office.people_in(layout, number)} of {zone.desks}"
+  rows
+}
+
+pub fn seating_plan(comparison: Comparison, accepted: Candidate) -> Text {
+  // No caller can present a plan that breaks a rule, or whose figures are wrong.
+  proved require plan.is_allowed(comparison.floor.office, accepted.layout, comparison.max_moved)
+  proved require comparison.floor.is_score_of(accepted.layout, accepted.score)
+
+  office = comparison.floor.office
+  var rows: List<List<Text>> = [["Zone", "Desks used", "Team", "People", "Moves from"]]
+  for zone in 0..office.zones.size { rows.append(zone_rows(office, accepted.layout, zone)) }
+
+  everyone = office.teams.sum(team => team.people)
+  """
+    Accepted: {title(accepted.source)}
+    People moved: {accepted.score.moved} of {everyone} (at most {comparison.max_moved} allowed)
+
+    {unicode.format_table(rows, [:left, :right, :left, :right])}
+    """
+}
