@@ -16,7 +16,7 @@ pub data Office {
   walkways: List<Walkway>,
   borders: PairTable,  // 1 for two zones that noise carries between, and for a zone and itself
   trips: PairTable,    // how many times a week someone walks from one team to the other
-}
+} where every team in teams { team.today < zones.size }
 
 pub fn Office.today(self) -> List<Size> { @teams.map(team => team.today) }
 
