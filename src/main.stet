@@ -9,11 +9,13 @@ import ./old_module
 import ./plan { Comparison }
 import ./report
 import ./score { Floor }
+import ./tabu
 
 // Seats teams near the teams that they work with.
 data Options {
   office: cli.File,      // a JSON file of zones, walkways, borders, teams and contacts
   max_moved: Size,       // the most people that the plan may move
+  steps: Size = 20_000,  // how many steps the tabu search takes
   swaps: Size = 20_000,  // how many random swaps the old module tries
   seed: u64 = 1,         // the same seed gives the same plan
 }
@@ -26,6 +28,7 @@ fn compare(floor: Floor, options: Options) -> Comparison {
   claim if succeeds { result.max_moved == options.max_moved }
 
   var comparison = Comparison(floor, options.max_moved)
+  comparison.add(:tabu_search, tabu.search(floor, options.max_moved, options.steps, options.seed))
   swapped = old_module.random_swaps(floor, options.max_moved, options.swaps, options.seed)
   comparison.add(:random_swaps, swapped)
   comparison

@@ -14,9 +14,10 @@ test "prints the layouts' scores and the seating plan" with scenarios {
   expected = """
     Layout        Meters a week  People moved  Rules
     Today                   180             0  kept
+    Tabu search              80             6  kept
     Random swaps             80             6  kept
 
-    Accepted: Random swaps
+    Accepted: Tabu search
     People moved: 6 of 12 (at most 6 allowed)
 
     Zone    Desks used  Team           People  Moves from
@@ -94,5 +95,17 @@ test "an empty office has an empty plan" with scenarios {
   empty = `{"zones": [], "walkways": [], "borders": [], "teams": [], "contacts": []}`
   with_tool(() => {
     expect plan_for(empty, "--max-moved 5").stdout.contains("People moved: 0 of 0 ")
+  })
+}
+
+test "an overfull zone is mended, even though that means more walking" with scenarios {
+  crowded = row_office.replace(`3, "zone": "East"`, `3, "zone": "West"`)
+  with_tool(() => {
+    output = plan_for(crowded, "--max-moved 3").stdout
+    expect output.lines()[1..3] == [
+      "Today                    30             0  broken: West has 7 people and 6 desks",
+      "Tabu search             180             3  kept",
+    ]
+    expect output.contains("Accepted: Tabu search")
   })
 }

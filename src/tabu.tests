@@ -1,0 +1,63 @@
+import ./samples { measured, random_office, row_floor }
+
+// Tries every layout, and returns the least walking that keeps the rules, with the fewest moved.
+fn optimum(floor: Floor, max_moved: Size) -> Score? {
+  zones = floor.office.zones.size
+  teams = floor.office.teams.size
+  var allowed = List<Score>()
+  for digits in 0..zones.pow(teams) {
+    counted = floor.recount(List.filled_by(teams, team => Size(digits / zones.pow(team) % zones)))
+    if counted.keeps_rules(max_moved) { allowed.push(counted) }
+  }
+
+  allowed.min_by(counted => (counted.walking, counted.moved))
+}
+
+fn found(floor: Floor, max_moved: Size, steps: Size) -> Score? {
+  counted = floor.recount(search(floor, max_moved, steps, seed: 1))
+  if counted.keeps_rules(max_moved) { counted } else { none }
+}
+
+test "finds the very best layout of each small office that has any" {
+  seed = each(0..100)
+  floor = measured(random_office(u64(seed), zone_count: 4, team_count: 6))
+  max_moved = Size(seed % 25)
+  expect found(floor, max_moved, steps: 500) == optimum(floor, max_moved)
+}
+
+test "the running score equals a recount at every step" (seed: u64, max_moved: u8) {
+  floor = measured(random_office(seed, zone_count: 4, team_count: 8))
+  var state = Search(floor, max_moved, seed)
+  for _ in 0..20 {
+    state.step()
+    expect state.tally.score() == floor.recount(state.tally.layout)
+  }
+}
+
+test "going back is forbidden, but only briefly" {
+  floor = row_floor()
+  var state = Search(floor, max_moved: 0, seed: 1)
+  state.move(0, 2)
+  expect state.is_tabu(0, 0) and not state.is_tabu(0, 1)
+
+  // Going back would mend all three rules.
+  for _ in 0..3 {
+    state.step()
+    expect state.tally.layout[0] != 0
+  }
+
+  state.steps_taken = 12
+  expect not state.is_tabu(0, 0)
+}
+
+test "a tabu change is made if it sets a record" {
+  floor = row_floor()
+  var state = Search(floor, max_moved: 6, seed: 1)
+  state.tabu_until = List.filled(4, List.filled(3, 99))
+  expect state.choose() == :swap(2, 1)
+}
+
+test "an office with one zone has nothing to try" {
+  floor = measured(random_office(1, zone_count: 1, team_count: 3))
+  expect search(floor, max_moved: 9, steps: 500, seed: 1) == [0, 0, 0]
+}
