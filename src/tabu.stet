@@ -7,6 +7,9 @@ import random
 import ./score as scoring { Floor, Score }
 import ./tally { Tally }
 
+// By then a broken rule's price has long outweighed any walking, so waiting more seldom helps.
+const max_steps_astray = 200
+
 // What breaking each rule costs, in meters a week for each clash or person.
 data Prices { clash: F64, deskless: F64, over_limit: F64 }
 
@@ -40,6 +43,7 @@ type Search {
   rng: random.Rng,
   prices: Prices,
   steps_taken: Int = 0,
+  steps_astray: Int = 0,        // since the layout last kept the rules
   tabu_until: List<List<Int>>,  // by team and zone, the step at which the team may go back there
   best: Record? = none,
 }
@@ -114,6 +118,13 @@ fn Search.move(edit self, team: Size, to: Size) {
   @tally.move(team, to)
 }
 
+// Where no desk is spare, a search that has strayed far may never keep the rules again by itself.
+fn Search.return_to_best(edit self) {
+  @steps_astray = 0
+  layout = @best?.layout else return
+  for team, zone in layout { @tally.move(team, zone) }
+}
+
 fn Search.step(edit self) {
   match @choose() {
     some(:move(team, to)) => @move(team, to)
@@ -128,6 +139,8 @@ fn Search.step(edit self) {
   @remember()
   @prices.adjust(@tally.score(), @max_moved, edit @rng)
   @steps_taken += 1
+  @steps_astray = if @tally.score().keeps_rules(@max_moved) { 0 } else { @steps_astray + 1 }
+  if @steps_astray == max_steps_astray { @return_to_best() }
 }
 
 // Returns the best layout it found that keeps the rules. If it found none, it returns the one that

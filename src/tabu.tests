@@ -61,3 +61,14 @@ test "an office with one zone has nothing to try" {
   floor = measured(random_office(1, zone_count: 1, team_count: 3))
   expect search(floor, max_moved: 9, steps: 500, seed: 1) == [0, 0, 0]
 }
+
+test "a search that has broken the rules for too long goes back to its best layout" {
+  floor = row_floor()
+  var state = Search(floor, max_moved: 0, seed: 1)
+  for team in 0..4 { state.move(team, 1) }
+  state.steps_astray = max_steps_astray - 2
+  state.step()
+  expect state.tally.layout != [0, 1, 2, 2]
+  state.step()
+  expect state.tally.layout == [0, 1, 2, 2]
+}
