@@ -25,7 +25,9 @@ Options is cli.Cli { office as "OFFICE", max_moved as "--max-moved PEOPLE" }
 type NoPlan {}
 
 fn compare(floor: Floor, options: Options) -> Comparison {
-  claim if succeeds { result.max_moved == options.max_moved }
+  claim if succeeds {
+    result.max_moved == options.max_moved and identical(result.floor, floor)
+  }
 
   var comparison = Comparison(floor, options.max_moved)
   comparison.add(:tabu_search, tabu.search(floor, options.max_moved, options.steps, options.seed))

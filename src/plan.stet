@@ -9,13 +9,17 @@ pub spec fn has_desks_for_all(office: Office, layout: [Size]) -> Bool {
   }
 }
 
+// A quiet team is disturbed by a loud one in its own zone, or in a zone that borders it.
+spec fn is_disturbed(office: Office, layout: [Size], quiet: Size, loud: Size) -> Bool {
+  max(quiet, loud) < min(layout.size, office.teams.size)
+    and office.teams[quiet].noise == :quiet
+    and office.teams[loud].noise == :loud
+    and (layout[quiet] == layout[loud] or office.borders.cell(layout[quiet], layout[loud]) != 0)
+}
+
 pub spec fn keeps_quiet(office: Office, layout: [Size]) -> Bool {
   layout.size == office.teams.size and every a in 0..layout.size {
-    every b in 0..layout.size {
-      if office.teams[a].noise == :quiet and office.teams[b].noise == :loud {
-        layout[a] != layout[b] and office.borders.cell(layout[a], layout[b]) == 0
-      }
-    }
+    every b in 0..layout.size { not is_disturbed(office, layout, a, b) }
   }
 }
 
@@ -40,7 +44,13 @@ fn first_breach(office: Office, layout: [Size], max_moved: Size) -> Breach? {
   }
 
   for a, first in office.teams {
+    invariant every done in 0..a {
+      every b in 0..layout.size { not is_disturbed(office, layout, done, b) }
+    }
+
     for b, second in office.teams {
+      invariant every done in 0..b { not is_disturbed(office, layout, a, done) }
+
       is_near = layout[a] == layout[b] or office.borders.at(layout[a], layout[b]) != 0
       if first.noise == :quiet and second.noise == :loud and is_near { return :noisy(a, b) }
     }
@@ -72,7 +82,7 @@ fn judge(floor: Floor, max_moved: Size, source: Source, take layout: List<Size>)
 }
 
 pub fn Comparison.new(floor: Floor, max_moved: Size) -> Comparison {
-  claim result.max_moved == max_moved
+  claim result.max_moved == max_moved and identical(result.floor, floor)
 
   Comparison {
     floor,
@@ -82,6 +92,12 @@ pub fn Comparison.new(floor: Floor, max_moved: Size) -> Comparison {
 }
 
 pub fn Comparison.add(edit self, source: Source, take layout: List<Size>) {
+  claim @max_moved == old @max_moved and identical(@floor, old @floor)
+  claim @candidates.last() is some(added)
+    and @candidates == old @candidates + [added]
+    and added.source == source
+    and added.layout == old layout
+
   @candidates.push(judge(@floor, @max_moved, source, layout))
 }
 
