@@ -18,3 +18,15 @@
 5. Every team has a zone, and the plan's walking and people moved are the true figures.
 6. Nobody moves for nothing: if today's layout keeps the rules, a plan that moves anyone has less
    walking than today.
+
+## Other rules that a user would notice
+- Walking within a zone counts as 0 meters.
+- Contacts that name the same two teams are added up, in either order.
+- A tie in walking goes to the layout that moves fewer people, and then to the one listed first.
+- If there's no plan, the table of layouts is still printed, with the first rule that each breaks.
+- Names have to match exactly. A blank, repeated or unknown name is refused, and so are an unknown
+  field, a team of no people, and a walkway, border or contact whose two ends are the same.
+- Numbers are whole. An office is refused if its total people, meters or trips, or its total meters
+  times its total trips, is over 2^56.
+- A zone with no desks is left out of the seating plan. A team that starts in one has to move, so
+  that's a way to place a new team.
