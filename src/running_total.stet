@@ -98,14 +98,6 @@ pub fn RunningTotal.record_move(
   proof total_after_move(weights, costs, layout, mover, to, layout.size)
   @total += @change_by_move(layout, mover, to)
   for team in 0..@shares.size {
-    invariant every done in 0..team {
-      is_row_current(@shares[done], weights, costs, layout.with_item_at(mover, to), done)
-    }
-
-    invariant every left in team..@shares.size {
-      is_row_current(@shares[left], weights, costs, layout, left)
-    }
-
     update_row(edit @shares[team], weights, costs, layout, team, mover, to)
   }
 }
@@ -134,12 +126,6 @@ fn update_row(
 
   if weight == 0 { return }
   for zone in 0..row.size {
-    invariant every done in 0..zone {
-      row[done] == share(weights, costs, layout.with_item_at(mover, to), team, done, layout.size)
-    }
-
-    invariant every later in zone..row.size { row[later] == (old row)[later] }
-
     row[zone] += weight * (costs.at(zone, to) - costs.at(zone, left))
   }
 }

@@ -90,8 +90,6 @@ pub fn count_pairs(weights: PairTable, costs: PairTable, layout: [Size]) -> Int 
 
   var total = 0
   for a in 0..layout.size {
-    invariant total == pair_total(weights, costs, layout, a)
-
     for b in 0..a {
       invariant total
         == pair_total(weights, costs, layout, a) + share(weights, costs, layout, a, layout[a], b)

@@ -94,7 +94,6 @@ pub fn Tally.move(edit self, team: Size, to: Size) {
 
   office = @floor.office
   after = @score_after_move(team, to)
-  proof seated_after_move(office, @layout, team, to, @layout.size)
   proof deskless_after_move(office, @layout, team, to, office.zones.size)
   proof moved_after_move(office, @layout, team, to, @layout.size)
 

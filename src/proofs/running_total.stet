@@ -60,7 +60,7 @@ proof fn total_after_move(
 
     // This is why both tables have to be symmetric.
     prove weights.cell(last, mover) == weights.cell(mover, last)
-    prove costs.cell(layout[last], to) == costs.cell(to, layout[last])
-    prove costs.cell(layout[last], layout[mover]) == costs.cell(layout[mover], layout[last])
+      and costs.cell(layout[last], to) == costs.cell(to, layout[last])
+      and costs.cell(layout[last], layout[mover]) == costs.cell(layout[mover], layout[last])
   }
 }
