@@ -103,7 +103,8 @@ pub fn Comparison.add(edit self, source: Source, take layout: List<Size>) {
 
 pub fn Comparison.today(self) -> read Candidate { @candidates[0] }
 
-// Returns the allowed layout with the least walking. A tie goes to the one that moves fewer people.
+// Returns the allowed layout with the least walking. A tie goes to the one that moves fewer people,
+// and then to the one listed first.
 pub fn Comparison.accepted(self) -> Candidate? {
   claim if result is some(plan) {
     @candidates.has(plan)
@@ -114,8 +115,15 @@ pub fn Comparison.accepted(self) -> Candidate? {
 
   // An allowed layout is never passed over for a worse one, or for none.
   claim every other in @candidates {
-    if other.breach is none {
-      result is some(plan) and plan.score.walking <= other.score.walking
+    if other.breach is none { result is some(plan) and not other.score.beats(plan.score) }
+  }
+
+  // Nor is it passed over for a later one that's only as good.
+  claim if result is some(plan) {
+    any at, listed in @candidates {
+      listed == plan and every earlier in @candidates[..at] {
+        earlier.breach is not none or plan.score.beats(earlier.score)
+      }
     }
   }
 

@@ -27,6 +27,28 @@ test "today's layout wins a tie" {
   expect comparison.accepted()?.source == :today
 }
 
+test "a tie in walking goes to the layout that moves fewer people, whichever is listed first" {
+  floor = measured(office_file.parse(row_office.replace(`"desks": 6`, `"desks": 7`)))
+
+  // Support joins Sales in both. Design works with nobody, so moving it too saves no walking.
+  fewer: List<Size> = [0, 1, 0, 2]
+  more: List<Size> = [0, 2, 0, 2]
+  (first, second) = each((fewer, more), (more, fewer))
+  var comparison = Comparison(floor, max_moved: 6)
+  comparison.add(:tabu_search, first)
+  comparison.add(:random_swaps, second)
+  expect comparison.candidates[1..].all(tied => tied.breach is none and tied.score.walking == 30)
+  expect comparison.accepted()?.layout == fewer
+}
+
+test "a tie in both walking and people moved goes to the layout that's listed first" {
+  floor = row_floor()
+  var comparison = Comparison(floor, max_moved: 6)
+  comparison.add(:tabu_search, [0, 2, 1, 2])
+  comparison.add(:random_swaps, [0, 2, 1, 2])
+  expect comparison.accepted()?.source == :tabu_search
+}
+
 test "nothing is accepted if every layout breaks a rule" {
   floor = measured(office_file.parse(row_office.replace(`"desks": 6`, `"desks": 3`)))
   expect Comparison(floor, max_moved: 6).accepted() is none

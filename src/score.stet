@@ -13,6 +13,11 @@ pub fn Score.keeps_rules(self, max_moved: Size) -> Bool {
   @clashes == 0 and @deskless == 0 and @moved <= max_moved
 }
 
+// Less walking is better, and a tie goes to the layout that moves fewer people.
+pub spec fn Score.beats(self, other: Score) -> Bool {
+  @walking < other.walking or (@walking == other.walking and @moved < other.moved)
+}
+
 // An office, with the tables that its layouts are scored by.
 pub type Floor {
   pub readonly office: Office,
