@@ -32,6 +32,25 @@ test "prints the layouts' scores and the seating plan" with scenarios {
   })
 }
 
+test "an empty zone is listed only if it has desks" with scenarios {
+  office = row_office
+    .replace(`"desks": 6`, `"desks": 12`)
+    .replace(`"desks": 4`, `"desks": 0`)
+    .replace(`"quiet"`, `"normal"`)
+  expected = """
+    Zone  Desks used  Team          People  Moves from
+    West    12 of 12  Sales (loud)       4
+                      Design             3  Middle
+                      Support            3  East
+                      Legal              2  East
+    East      0 of 5
+
+    """
+  with_tool(() => {
+    expect plan_for(office, "--max-moved 8").stdout.split_text("\n\n").last() == expected
+  })
+}
+
 test "everyone stays if nobody may move" with scenarios {
   with_tool(() => {
     expect plan_for(row_office, "--max-moved 0").stdout

@@ -1,5 +1,5 @@
 #!/usr/bin/env python3
-"""Runs the built program on large offices, and audits what it prints against the office file.
+"""Runs the built program on many offices, and audits every cell it prints against the office file.
 
 This shares no code with the program or the old module, so it also covers reading and printing.
 """
@@ -9,8 +9,10 @@ import os
 import random
 import re
 import subprocess
-from collections import Counter
+from collections import namedtuple
 from itertools import product
+
+Score = namedtuple("Score", "walking moved rules")
 
 
 def grid_office(side, spare_desks):
@@ -39,6 +41,29 @@ def grid_office(side, spare_desks):
     }
 
 
+def small_office(seed):
+    """A few zones in a row. Some have no desks or no teams, and there's often no plan."""
+    rng = random.Random(seed)
+    zones = [f"Zone {number}" for number in range(5)]
+    names = [f"Team {number}" for number in range(4)]
+    edges = list(zip(zones, zones[1:]))
+    return {
+        "zones": [{"name": zone, "desks": rng.choice([0, 1, 9, 12, 15])} for zone in zones],
+        "walkways": [{"between": edge, "meters": rng.randint(0, 90)} for edge in edges],
+        "borders": rng.sample(edges, 3),
+        "teams": [
+            {
+                "name": name,
+                "people": rng.randint(1, 6),
+                "zone": rng.choice(zones),
+                "noise": rng.choice(["quiet", "normal", "normal", "loud"]),
+            }
+            for name in names
+        ],
+        "contacts": [{"between": rng.sample(names, 2), "trips": rng.randint(0, 20)} for _ in names],
+    }
+
+
 def walking(office, seats):
     zones = [zone["name"] for zone in office["zones"]]
     meters = {(a, b): 0 if a == b else float("inf") for a, b in product(zones, zones)}
@@ -53,54 +78,135 @@ def walking(office, seats):
     )
 
 
-def rows(table):
-    return [re.split(r"  +", line.strip()) for line in table.splitlines()[1:]]
+def counted(number, one, many):
+    return f"{number:,} {one if number == 1 else many}"
 
 
-def run(office, max_moved):
-    """Returns each layout's walking and people moved, the summary, and each team's zone."""
+def teams_in(office, seats, zone):
+    return [team for team in office["teams"] if seats[team["name"]] == zone["name"]]
+
+
+def people(teams):
+    return sum(team["people"] for team in teams)
+
+
+def verdict(office, seats):
+    """Words the first rule about desks or noise that a layout breaks."""
+    for zone in office["zones"]:
+        seated = people(teams_in(office, seats, zone))
+        if seated > zone["desks"]:
+            desks = counted(zone["desks"], "desk", "desks")
+            return f"broken: {zone['name']} has {counted(seated, 'person', 'people')} and {desks}"
+
+    quiet = [team["name"] for team in office["teams"] if team["noise"] == "quiet"]
+    loud = [team["name"] for team in office["teams"] if team["noise"] == "loud"]
+    borders = {frozenset(border) for border in office["borders"]}
+    for a, b in product(quiet, loud):
+        if seats[a] == seats[b] or frozenset([seats[a], seats[b]]) in borders:
+            return f"broken: {a} (quiet) borders {b} (loud)"
+    return "kept"
+
+
+def expected_plan(office, seats):
+    """The cells of the seating plan for a layout."""
+    rows = []
+    for zone in office["zones"]:
+        teams = teams_in(office, seats, zone)
+        heading = [zone["name"], f"{people(teams)} of {zone['desks']}"]
+        if zone["desks"] and not teams:
+            rows.append([*heading, "", "", ""])
+        for team in teams:
+            label = team["name"] + ("" if team["noise"] == "normal" else f" ({team['noise']})")
+            origin = "" if team["zone"] == zone["name"] else team["zone"]
+            rows.append([*heading, label, str(team["people"]), origin])
+            heading = ["", ""]
+    return rows
+
+
+def read_scores(table):
+    header, *rows = [re.split("  +", line) for line in table.splitlines()]
+    assert header == ["Layout", "Meters a week", "People moved", "Rules"]
+    assert [row[0] for row in rows] == ["Today", "Tabu search", "Random swaps"]
+    return {
+        name: Score(int(meters.replace(",", "")), int(moved.replace(",", "")), rules)
+        for name, meters, moved, rules in rows
+    }
+
+
+def read_plan(table):
+    """Cuts the rows by where the headings are, so a cell in the wrong column is noticed."""
+    header, *lines = table.splitlines()
+    headings = re.fullmatch("Zone +(Desks used) +(Team) +(People) +Moves from", header)
+    cuts = [0, headings.start(1), headings.start(2), headings.start(3), headings.end(3), None]
+    return [[line[start:end].strip() for start, end in zip(cuts, cuts[1:])] for line in lines]
+
+
+def seats_in(rows):
+    seats, zone = {}, None
+    for heading, _, label, _, _ in rows:
+        zone = heading or zone
+        if label:
+            seats[label.split(" (")[0]] = zone
+    return seats
+
+
+def audit(office, max_moved, steps, swaps=20_000):
+    """Returns the layouts' scores, and the name of the accepted one, if there is one."""
     with open("office.json", "w") as file:
         json.dump(office, file)
-    options = ["--max-moved", str(max_moved), "--steps", "3000"]
-    output = subprocess.check_output([os.environ["PROGRAM"], "office.json", *options], text=True)
-    comparison, summary, plan = output.split("\n\n")
+    options = ["--max-moved", str(max_moved), "--steps", str(steps), "--swaps", str(swaps)]
+    command = [os.environ["PROGRAM"], "office.json", *options]
+    run = subprocess.run(command, capture_output=True, text=True)
+    comparison, *presented = run.stdout.split("\n\n")
 
-    scores = {row[0]: [int(cell.replace(",", "")) for cell in row[1:3]] for row in rows(comparison)}
-    seats = {}
-    for row in rows(plan):
-        if row[0].startswith("Zone"):
-            zone, _, *row = row
-        if row:
-            team = row[0].split(" (")[0]
-            assert team not in seats
-            seats[team] = zone
-    return scores, summary, seats
+    scores = read_scores(comparison)
+    today = {team["name"]: team["zone"] for team in office["teams"]}
+    assert scores["Today"] == Score(walking(office, today), 0, verdict(office, today))
 
+    allowed = [name for name, score in scores.items() if score.rules == "kept"]
+    if not allowed:
+        limit = counted(max_moved, "person", "people")
+        message = f"neighbors: found no plan that keeps the rules and moves at most {limit}\n"
+        assert (run.returncode, presented, run.stderr) == (1, [], message)
+        assert all(score.rules.startswith("broken: ") for score in scores.values())
+        return scores, None
 
-def audit(office, max_moved):
-    scores, summary, seats = run(office, max_moved)
-    teams = office["teams"]
-    today = {team["name"]: team["zone"] for team in teams}
+    assert (run.returncode, run.stderr) == (0, "")
+    summary, plan = presented
+    rows = read_plan(plan)
+    seats = seats_in(rows)
     assert seats.keys() == today.keys()
+    assert rows == expected_plan(office, seats)
+    assert verdict(office, seats) == "kept"
 
-    seated = Counter()
-    for team in teams:
-        seated[seats[team["name"]]] += team["people"]
-    assert all(seated[zone["name"]] <= zone["desks"] for zone in office["zones"])
-
-    quiet = {seats[team["name"]] for team in teams if team["noise"] == "quiet"}
-    loud = {seats[team["name"]] for team in teams if team["noise"] == "loud"}
-    for a, b in product(quiet, loud):
-        assert a != b and (a, b) not in office["borders"] and (b, a) not in office["borders"]
-
-    moved = sum(team["people"] for team in teams if seats[team["name"]] != team["zone"])
+    # The movers go by the last column, so that's where the people moved are counted.
+    moved = sum(int(size) for _, _, _, size, origin in rows if origin)
     assert moved <= max_moved
-    assert summary.startswith(f"Accepted: Tabu search\nPeople moved: {moved} of ")
-    assert scores["Today"] == [walking(office, today), 0]
-    assert scores["Tabu search"] == [walking(office, seats), moved]
-    assert scores["Tabu search"][0] < 0.9 * scores["Random swaps"][0], scores
+    accepted = min(allowed, key=lambda name: (scores[name].walking, scores[name].moved))
+    assert scores[accepted] == Score(walking(office, seats), moved, "kept")
+    assert summary.splitlines() == [
+        f"Accepted: {accepted}",
+        f"People moved: {moved} of {people(office['teams'])} (at most {max_moved} allowed)",
+    ]
+    return scores, accepted
 
 
-audit(grid_office(side=10, spare_desks=range(5)), max_moved=700)
-audit(grid_office(side=7, spare_desks=[0]), max_moved=400)  # Every desk is taken.
-audit(grid_office(side=7, spare_desks=range(-2, 6)), max_moved=300)  # Some zones are overfull.
+def audit_large(office, max_moved):
+    scores, accepted = audit(office, max_moved, steps=3000)
+    assert accepted == "Tabu search"
+    assert scores["Tabu search"].walking < 0.9 * scores["Random swaps"].walking, scores
+
+
+audit_large(grid_office(side=10, spare_desks=range(5)), max_moved=700)
+audit_large(grid_office(side=7, spare_desks=[0]), max_moved=400)  # Every desk is taken.
+audit_large(grid_office(side=7, spare_desks=range(-2, 6)), max_moved=300)  # Some are overfull.
+
+# There are more people than desks, so no plan exists.
+assert audit(grid_office(side=5, spare_desks=[-1, 0]), max_moved=999, steps=300)[1] is None
+
+# With no steps the tabu search stays put, which lets the random swaps win.
+outcomes = {
+    audit(small_office(seed), max_moved=seed % 12, steps=steps, swaps=100)[1]
+    for seed, steps in product(range(30), [0, 200])
+}
+assert outcomes == {"Today", "Tabu search", "Random swaps", None}, outcomes
