@@ -16,7 +16,10 @@ pub data Office {
   walkways: List<Walkway>,
   borders: PairTable,  // 1 for two zones that noise carries between, and for a zone and itself
   trips: PairTable,    // how many times a week someone walks from one team to the other
-} where every team in teams { team.today < zones.size }
+}
+  where (every team in teams { team.today < zones.size })
+    and borders.rows.size == zones.size
+    and (every zone in 0..zones.size { borders.rows[zone][zone] != 0 })
 
 pub fn Office.today(self) -> List<Size> { @teams.map(team => team.today) }
 

@@ -9,6 +9,9 @@ pub type PairTable { pub readonly rows: List<List<Size>> }
 // Makes a table of zeros.
 pub fn PairTable.new(size: Size) -> PairTable {
   claim result.rows.size == size
+  claim every a in 0..size {
+    every b in 0..size { result.cell(a, b) == 0 }
+  }
 
   PairTable { rows: List.filled(size, List.filled(size, Size(0))) }
 }
@@ -22,6 +25,12 @@ pub fn PairTable.at(self, a: Size, b: Size) -> Size { @rows[a][b] }
 
 pub fn PairTable.set(edit self, a: Size, b: Size, value: Size) {
   claim @rows.size == old @rows.size
+  claim every x in 0..@rows.size {
+    every y in 0..@rows.size {
+      @cell(x, y)
+        == if (x, y) == (a, b) or (x, y) == (b, a) { value } else { (old self).cell(x, y) }
+    }
+  }
 
   @rows[a][b] = value
   @rows[b][a] = value

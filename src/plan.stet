@@ -1,7 +1,10 @@
 // Decides which layout becomes the seating plan. The searches only propose: each layout is counted
 // again from scratch here, and checked against the rules as the designer would word them.
+part proofs/plan
+
 import ./office { Office }
-import ./score { Floor, Score }
+import ./pair_table { PairTable }
+import ./score { Floor, Score, deskless, pair_total, share }
 
 pub spec fn has_desks_for_all(office: Office, layout: [Size]) -> Bool {
   every zone in 0..office.zones.size {
@@ -27,6 +30,20 @@ pub spec fn is_allowed(office: Office, layout: [Size], max_moved: Int) -> Bool {
   has_desks_for_all(office, layout)
     and keeps_quiet(office, layout)
     and score.moved(office, layout, office.teams.size) <= max_moved
+}
+
+// The search goes by its score alone, and that passes just the layouts that are allowed.
+pub proof fn score_tells_what_is_allowed(
+  floor: Floor,
+  layout: [Size],
+  score: Score,
+  max_moved: Size,
+) {
+  require floor.office.seats_every_team(layout), floor.is_score_of(layout, score)
+  claim score.keeps_rules(max_moved) == is_allowed(floor.office, layout, max_moved)
+
+  nobody_is_deskless(floor.office, layout, floor.office.zones.size)
+  nobody_clashes(floor, layout)
 }
 
 pub type Breach = overfull(zone: Size) | noisy(quiet: Size, loud: Size) | moves_too_many

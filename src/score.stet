@@ -24,6 +24,17 @@ pub type Floor {
   pub readonly distances: PairTable,
   pub readonly opposed: PairTable,  // 1 for a quiet team and a loud one
 }
+  claim @opposed.rows.size == @office.teams.size
+  claim every a in 0..@office.teams.size {
+    every b in 0..@office.teams.size { @opposed.cell(a, b) == opposition(@office, a, b) }
+  }
+
+// Is 1 if one of two teams is quiet and the other is loud, and otherwise 0.
+pub spec fn opposition(office: Office, a: Int, b: Int) -> Int {
+  if min(a, b) < 0 or max(a, b) >= office.teams.size { return 0 }
+  noises = [office.teams[a].noise, office.teams[b].noise]
+  if noises.has(:quiet) and noises.has(:loud) { 1 } else { 0 }
+}
 
 table are_opposed(first: Noise, second: Noise) -> Bool {
   :quiet | :loud  => true
@@ -32,9 +43,25 @@ table are_opposed(first: Noise, second: Noise) -> Bool {
 }
 
 pub fn Floor.new(take office: Office, take distances: PairTable) -> Floor {
-  var opposed = PairTable(office.teams.size)
+  claim identical(result.office, old office) and identical(result.distances, old distances)
+
+  count = office.teams.size
+  var opposed = PairTable(count)
   for a, first in office.teams {
+    invariant opposed.rows.size == count and every x in 0..count {
+      every y in 0..count {
+        opposed.cell(x, y) == if min(x, y) < a { opposition(office, x, y) } else { 0 }
+      }
+    }
+
     for b, second in office.teams {
+      invariant opposed.rows.size == count and every x in 0..count {
+        every y in 0..count {
+          is_done = min(x, y) < a or (min(x, y) == a and max(x, y) < b)
+          opposed.cell(x, y) == if is_done { opposition(office, x, y) } else { 0 }
+        }
+      }
+
       if are_opposed(first.noise, second.noise) { opposed.set(a, b, 1) }
     }
   }

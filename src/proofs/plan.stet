@@ -1,0 +1,63 @@
+part of plan
+
+// Each count in a score adds up terms that aren't negative, so it's 0 just when all of them are.
+proof fn nobody_is_deskless(office: Office, layout: [Size], count: Int) {
+  require 0 <= count <= office.zones.size
+  claim deskless(office, layout, count) >= 0
+  claim (deskless(office, layout, count) == 0) == every zone in 0..count {
+    office.seated(layout, zone, office.teams.size) <= office.zones[zone].desks
+  }
+
+  if count > 0 { nobody_is_deskless(office, layout, count - 1) }
+}
+
+spec fn adds_nothing(weights: PairTable, costs: PairTable, layout: [Size], a: Int, b: Int) -> Bool {
+  min(a, b) < 0
+    or max(a, b) >= layout.size
+    or weights.cell(a, b) == 0
+    or costs.cell(layout[a], layout[b]) == 0
+}
+
+proof fn share_is_zero(
+  weights: PairTable,
+  costs: PairTable,
+  layout: [Size],
+  team: Int,
+  count: Int,
+) {
+  require 0 <= count <= team < layout.size
+  claim share(weights, costs, layout, team, layout[team], count) >= 0
+  claim (share(weights, costs, layout, team, layout[team], count) == 0)
+    == every other in 0..count { adds_nothing(weights, costs, layout, team, other) }
+
+  if count > 0 { share_is_zero(weights, costs, layout, team, count - 1) }
+}
+
+proof fn total_is_zero(weights: PairTable, costs: PairTable, layout: [Size], count: Int) {
+  require 0 <= count <= layout.size
+  claim pair_total(weights, costs, layout, count) >= 0
+  claim (pair_total(weights, costs, layout, count) == 0) == every a in 0..count {
+    every b in 0..a { adds_nothing(weights, costs, layout, a, b) }
+  }
+
+  if count > 0 {
+    total_is_zero(weights, costs, layout, count - 1)
+    share_is_zero(weights, costs, layout, count - 1, count - 1)
+  }
+}
+
+proof fn nobody_clashes(floor: Floor, layout: [Size]) {
+  require floor.office.seats_every_team(layout)
+
+  spec office = floor.office
+  claim (pair_total(floor.opposed, office.borders, layout, layout.size) == 0)
+    == keeps_quiet(office, layout)
+
+  total_is_zero(floor.opposed, office.borders, layout, layout.size)
+  prove every a in 0..layout.size {
+    every b in 0..layout.size {
+      adds_nothing(floor.opposed, office.borders, layout, a, b)
+        == not (is_disturbed(office, layout, a, b) or is_disturbed(office, layout, b, a))
+    }
+  }
+}
