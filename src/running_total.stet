@@ -2,7 +2,7 @@
 part proofs/running_total
 
 import ./pair_table { PairTable }
-import ./score { pair_total, share }
+import ./score { pair_total, share, swapped }
 
 pub type RunningTotal {
   pub readonly total: Int,
@@ -75,7 +75,12 @@ pub fn RunningTotal.change_by_swap(
   a: Size,
   b: Size,
 ) -> Int {
+  require a < layout.size, b < layout.size
+  proved require @is_current(weights, costs, layout)
+  claim @total + result == pair_total(weights, costs, swapped(layout, a, b), layout.size)
+
   (here, there) = (layout[a], layout[b])
+  proof total_after_swap(weights, costs, layout, a, b)
 
   // Each move is priced as if the two teams ended up together, but they stay just as far apart.
   apart = 2 * costs.at(here, there) - costs.at(here, here) - costs.at(there, there)

@@ -110,6 +110,12 @@ pub spec fn moved(office: Office, layout: [Size], count: Int) -> Int {
   moved(office, layout, count - 1) + if layout[count - 1] == team.today { 0 } else { team.people }
 }
 
+// The layout once two teams have traded zones.
+pub spec fn swapped(layout: [Size], a: Size, b: Size) -> [Size] {
+  if max(a, b) >= layout.size { return layout }
+  layout.with_item_at(a, layout[b]).with_item_at(b, layout[a])
+}
+
 pub spec fn Floor.is_score_of(self, layout: [Size], score: Score) -> Bool {
   score.walking == pair_total(@office.trips, @distances, layout, layout.size)
     and score.clashes == pair_total(@opposed, @office.borders, layout, layout.size)

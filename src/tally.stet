@@ -3,7 +3,7 @@ part proofs/tally
 
 import ./office { Office }
 import ./running_total { RunningTotal }
-import ./score { Floor, Score }
+import ./score { Floor, Score, swapped }
 
 pub type Tally {
   pub readonly floor: read Floor,
@@ -59,7 +59,18 @@ fn Tally.moved_change(self, number: Size, to: Size) -> Int {
 }
 
 pub fn Tally.score_after_move(self, team: Size, to: Size) -> Score {
-  require @layout[team] != to
+  require team < @layout.size, to < @floor.office.zones.size, @layout[team] != to
+  claim @floor.is_score_of(@layout.with_item_at(team, to), result)
+
+  spec office = @floor.office
+  proof running_total.total_after_move(
+    office.trips, @floor.distances, @layout, team, to, @layout.size,
+  )
+  proof running_total.total_after_move(
+    @floor.opposed, office.borders, @layout, team, to, @layout.size,
+  )
+  proof deskless_after_move(office, @layout, team, to, office.zones.size)
+  proof moved_after_move(office, @layout, team, to, @layout.size)
 
   people = @floor.office.teams[team].people
   Score {
@@ -71,9 +82,11 @@ pub fn Tally.score_after_move(self, team: Size, to: Size) -> Score {
 }
 
 pub fn Tally.score_after_swap(self, a: Size, b: Size) -> Score {
-  require @layout[a] != @layout[b]
+  require a < @layout.size, b < @layout.size, @layout[a] != @layout[b]
+  claim @floor.is_score_of(swapped(@layout, a, b), result)
 
   office = @floor.office
+  proof counts_after_swap(office, @layout, a, b)
   gain = office.teams[b].people - office.teams[a].people
   Score {
     walking: @walking.total

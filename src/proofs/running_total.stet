@@ -26,7 +26,7 @@ proof fn share_after_move(
 }
 
 // A move changes the total by as much as it changes the mover's own share.
-proof fn total_after_move(
+pub proof fn total_after_move(
   weights: PairTable,
   costs: PairTable,
   layout: [Size],
@@ -63,4 +63,29 @@ proof fn total_after_move(
       and costs.cell(layout[last], to) == costs.cell(to, layout[last])
       and costs.cell(layout[last], layout[mover]) == costs.cell(layout[mover], layout[last])
   }
+}
+
+// A swap is two moves, and the first changes the second mover's shares by the pair's own term.
+proof fn total_after_swap(weights: PairTable, costs: PairTable, layout: [Size], a: Size, b: Size) {
+  require a < layout.size, b < layout.size
+
+  spec count = layout.size
+  spec here = layout[a]
+  spec there = layout[b]
+  claim pair_total(weights, costs, swapped(layout, a, b), count)
+    == pair_total(weights, costs, layout, count)
+      + share(weights, costs, layout, a, there, count)
+      - share(weights, costs, layout, a, here, count)
+      + share(weights, costs, layout, b, here, count)
+      - share(weights, costs, layout, b, there, count)
+      + weights.cell(a, b) * (
+        2 * costs.cell(here, there) - costs.cell(here, here) - costs.cell(there, there)
+      )
+
+  total_after_move(weights, costs, layout, a, there, count)
+  total_after_move(weights, costs, layout.with_item_at(a, there), b, here, count)
+  share_after_move(weights, costs, layout, a, there, b, here, count)
+  share_after_move(weights, costs, layout, a, there, b, there, count)
+  prove weights.cell(a, b) == weights.cell(b, a)
+    and costs.cell(here, there) == costs.cell(there, here)
 }

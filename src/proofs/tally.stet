@@ -53,3 +53,28 @@ proof fn moved_after_move(office: Office, layout: [Size], team: Size, to: Size, 
 
   if count > 0 { moved_after_move(office, layout, team, to, count - 1) }
 }
+
+// A swap is two moves between the same two zones.
+proof fn counts_after_swap(office: Office, layout: [Size], a: Size, b: Size) {
+  require office.seats_every_team(layout), a < layout.size, b < layout.size, layout[a] != layout[b]
+
+  spec first = office.teams[a]
+  spec second = office.teams[b]
+  claim score.deskless(office, swapped(layout, a, b), office.zones.size)
+    == score.deskless(office, layout, office.zones.size)
+      + shortage_change(office, layout, layout[a], second.people - first.people)
+      + shortage_change(office, layout, layout[b], first.people - second.people)
+  claim score.moved(office, swapped(layout, a, b), layout.size)
+    == score.moved(office, layout, layout.size)
+      + (if layout[b] == first.today { 0 } else { first.people })
+      - (if layout[a] == first.today { 0 } else { first.people })
+      + (if layout[a] == second.today { 0 } else { second.people })
+      - (if layout[b] == second.today { 0 } else { second.people })
+
+  halfway = layout.with_item_at(a, layout[b])
+  seated_after_move(office, layout, a, layout[b], layout.size)
+  deskless_after_move(office, layout, a, layout[b], office.zones.size)
+  deskless_after_move(office, halfway, b, layout[a], office.zones.size)
+  moved_after_move(office, layout, a, layout[b], layout.size)
+  moved_after_move(office, halfway, b, layout[a], layout.size)
+}
