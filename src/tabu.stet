@@ -34,7 +34,7 @@ fn Prices.cost(self, score: Score, max_moved: Size) -> F64 {
 }
 
 type Change = move(team: Size, to: Size) | swap(a: Size, b: Size)
-data Choice { change: Change, is_record: Bool, cost: F64 }
+data Choice { change: Change, score: Score, is_record: Bool, cost: F64 }
 data Record { layout: List<Size>, score: Score }
 
 type Search {
@@ -64,11 +64,15 @@ fn Search.new(floor: Floor, max_moved: Size, seed: u64) -> Search {
   search
 }
 
+fn is_better(score: Score, rival: Score) -> Bool {
+  (score.walking, score.moved) < (rival.walking, rival.moved)
+}
+
 // Says whether a score keeps the rules and beats the best so far.
 fn Search.is_record(self, score: Score) -> Bool {
   if not score.keeps_rules(@max_moved) { return false }
   best = @best else return true
-  (score.walking, score.moved) < (best.score.walking, best.score.moved)
+  is_better(score, best.score)
 }
 
 fn Search.remember(edit self) {
@@ -78,18 +82,24 @@ fn Search.remember(edit self) {
 
 fn Search.is_tabu(self, team: Size, zone: Size) -> Bool { @steps_taken < @tabu_until[team][zone] }
 
-// A change that sets a record comes before all others, even if it's tabu.
+// A change that sets a record comes before all others, even if it's tabu. Records are ranked by
+// their scores, since a cost is rounded, and leaves out the people moved within the limit.
 fn Search.consider(self, edit chosen: Choice?, change: Change, score: Score, is_tabu: Bool) {
   is_record = @is_record(score)
   if is_tabu and not is_record { return }
 
   cost = @prices.cost(score, @max_moved)
   if chosen is some(rival) {
-    wins = if is_record == rival.is_record { cost < rival.cost } else { is_record }
+    wins = if rival.is_record {
+      is_record and is_better(score, rival.score)
+    } else {
+      is_record or cost < rival.cost
+    }
+
     if not wins { return }
   }
 
-  chosen = Choice { change, is_record, cost }
+  chosen = Choice { change, score, is_record, cost }
 }
 
 // Returns none if every change is tabu.

@@ -1,4 +1,5 @@
-import ./samples { measured, random_office, row_floor }
+import ./office_file
+import ./samples { measured, random_office, row_floor, row_office }
 
 // Tries every layout, and returns the least walking that keeps the rules, with the fewest moved.
 fn optimum(floor: Floor, max_moved: Size) -> Score? {
@@ -71,4 +72,16 @@ test "a search that has broken the rules for too long goes back to its best layo
   expect state.tally.layout != [0, 1, 2, 2]
   state.step()
   expect state.tally.layout == [0, 1, 2, 2]
+}
+
+test "of two changes that save as much walking, the one that moves fewer people is made" {
+  // There's room for Sales (4 people) to join Support (3), or for Support to join Sales.
+  roomy = row_office
+    .replace(`"desks": 6`, `"desks": 9`)
+    .replace(`"desks": 5`, `"desks": 9`)
+    .replace(`"quiet"`, `"normal"`)
+    .replace(`"trips": 1`, `"trips": 0`)
+  floor = measured(office_file.parse(roomy))
+  expect found(floor, max_moved: 4, steps: 1)
+    == Score { walking: 0, clashes: 0, deskless: 0, moved: 3 }
 }
