@@ -30,7 +30,8 @@ fn compare(floor: Floor, options: Options) -> Comparison {
   }
 
   var comparison = Comparison(floor, options.max_moved)
-  comparison.add(:tabu_search, tabu.search(floor, options.max_moved, options.steps, options.seed))
+  found = tabu.search(floor, options.max_moved, options.steps, options.seed)
+  comparison.add(:tabu_search, found.layout)
   swapped = old_module.random_swaps(floor, options.max_moved, options.swaps, options.seed)
   comparison.add(:random_swaps, swapped)
   comparison

@@ -111,8 +111,8 @@ pub spec fn moved(office: Office, layout: [Size], count: Int) -> Int {
 }
 
 // The layout once two teams have traded zones.
-pub spec fn swapped(layout: [Size], a: Size, b: Size) -> [Size] {
-  if max(a, b) >= layout.size { return layout }
+pub spec fn swapped(layout: [Size], a: Int, b: Int) -> [Size] {
+  if min(a, b) < 0 or max(a, b) >= layout.size { return layout }
   layout.with_item_at(a, layout[b]).with_item_at(b, layout[a])
 }
 

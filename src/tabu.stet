@@ -3,8 +3,11 @@
 //
 // On a full floor there's often no way from one good layout to another that keeps the rules at
 // every step. So the search may break them, at a price, but remembers only layouts that keep them.
+part proofs/tabu
+
 import random
-import ./score as scoring { Floor, Score }
+import ./plan { is_allowed }
+import ./score as scoring { Floor, Score, pair_total, swapped }
 import ./tally { Tally }
 
 // By then a broken rule's price has long outweighed any walking, so waiting more seldom helps.
@@ -47,8 +50,17 @@ type Search {
   tabu_until: List<List<Int>>,  // by team and zone, the step at which the team may go back there
   best: Record? = none,
 }
+  claim if @best is some(record) {
+    @tally.floor.office.seats_every_team(record.layout)
+      and @tally.floor.is_score_of(record.layout, record.score)
+      and is_allowed(@tally.floor.office, record.layout, @max_moved)
+  }
+  claim every method { @follows(old self) }
 
 fn Search.new(floor: Floor, max_moved: Size, seed: u64) -> Search {
+  claim identical(result.tally.floor, floor) and result.max_moved == max_moved
+  claim result.tally.layout == floor.office.today() and result.has_matched(result.tally.layout)
+
   office = floor.office
   tally = Tally(floor)
   price = 1.0 + F64(tally.score().walking) / F64(1 + office.teams.sum(team => team.people))
@@ -76,7 +88,10 @@ fn Search.is_record(self, score: Score) -> Bool {
 }
 
 fn Search.remember(edit self) {
+  claim @tally.layout == old @tally.layout and @has_matched(@tally.layout)
+
   score = @tally.score()
+  proof plan.score_tells_what_is_allowed(@tally.floor, @tally.layout, score, @max_moved)
   if @is_record(score) { @best = Record { layout: @tally.layout, score } }
 }
 
@@ -85,6 +100,13 @@ fn Search.is_tabu(self, team: Size, zone: Size) -> Bool { @steps_taken < @tabu_u
 // A change that sets a record comes before all others, even if it's tabu. Records are ranked by
 // their scores, since a cost is rounded, and leaves out the people moved within the limit.
 fn Search.consider(self, edit chosen: Choice?, change: Change, score: Score, is_tabu: Bool) {
+  proved require @is_scored(change, score), @is_sound(chosen)
+  claim @is_sound(chosen) and @will_match(chosen, @after(change))
+  claim every layout: List<Size> {
+    if @will_match(old chosen, layout) { @will_match(chosen, layout) }
+  }
+
+  proof plan.score_tells_what_is_allowed(@tally.floor, @after(change), score, @max_moved)
   is_record = @is_record(score)
   if is_tabu and not is_record { return }
 
@@ -103,25 +125,39 @@ fn Search.consider(self, edit chosen: Choice?, change: Change, score: Score, is_
 }
 
 // Returns none if every change is tabu.
-fn Search.choose(self) -> Change? {
+fn Search.choose(self) -> Choice? {
+  proved require @has_matched(@tally.layout)
+  claim @is_sound(result) and @has_tried_teams(result, @tally.layout.size)
+
   var chosen: Choice? = none
   for a, here in @tally.layout {
+    invariant @is_sound(chosen) and @has_tried_teams(chosen, a)
+
     for there in 0..@tally.floor.office.zones.size {
+      invariant @is_sound(chosen) and @has_tried_teams(chosen, a)
+      invariant @has_tried_moves(chosen, a, there)
+
       if there == here { continue }
       @consider(edit chosen, :move(a, there), @tally.score_after_move(a, there), @is_tabu(a, there))
     }
 
     for b, there in @tally.layout[..a] {
+      invariant @is_sound(chosen) and @has_tried_teams(chosen, a)
+      invariant @has_tried_moves(chosen, a, @tally.floor.office.zones.size)
+      invariant @has_tried_swaps(chosen, a, b)
+
       if there == here { continue }
       is_tabu = @is_tabu(a, there) or @is_tabu(b, here)
       @consider(edit chosen, :swap(a, b), @tally.score_after_swap(a, b), is_tabu)
     }
   }
 
-  chosen?.change
+  chosen
 }
 
 fn Search.move(edit self, team: Size, to: Size) {
+  claim @tally.layout == (old @tally.layout).with_item_at(team, to)
+
   // A tabu that always lasted the same time would let the search fall into a cycle.
   duration = @rng.between(3, 10 + @tally.layout.size / 4)
   @tabu_until[team][@tally.layout[team]] = @steps_taken + 1 + duration
@@ -130,13 +166,23 @@ fn Search.move(edit self, team: Size, to: Size) {
 
 // Where no desk is spare, a search that has strayed far may never keep the rules again by itself.
 fn Search.return_to_best(edit self) {
+  claim if (old self).has_matched(old @tally.layout) { @has_matched(@tally.layout) }
+
   @steps_astray = 0
   layout = @best?.layout else return
-  for team, zone in layout { @tally.move(team, zone) }
+  for team, zone in layout {
+    invariant identical(@tally.floor, old @tally.floor)
+    invariant every done in 0..team { @tally.layout[done] == layout[done] }
+
+    @tally.move(team, zone)
+  }
 }
 
 fn Search.step(edit self) {
-  match @choose() {
+  proved require @has_matched(@tally.layout)
+  claim @has_matched(@tally.layout) and @has_matched_around(old @tally.layout)
+
+  match @choose()?.change {
     some(:move(team, to)) => @move(team, to)
     some(:swap(a, b)) => {
       (here, there) = (@tally.layout[a], @tally.layout[b])
@@ -147,16 +193,66 @@ fn Search.step(edit self) {
   }
 
   @remember()
+
+  // The rest of the step can't make the best layout worse, so the claim is settled here.
+  prove @has_matched_around(old @tally.layout)
   @prices.adjust(@tally.score(), @max_moved, edit @rng)
   @steps_taken += 1
   @steps_astray = if @tally.score().keeps_rules(@max_moved) { 0 } else { @steps_astray + 1 }
   if @steps_astray == max_steps_astray { @return_to_best() }
 }
 
+// Says whether `layout` keeps the rules, and `other` has neither less walking, nor the same walking
+// with fewer people moved. A layout that breaks a rule is no rival to any.
+pub spec fn is_as_good(floor: Floor, max_moved: Size, layout: [Size], other: [Size]) -> Bool {
+  office = floor.office
+  extra_walking = pair_total(office.trips, floor.distances, layout, layout.size)
+    - pair_total(office.trips, floor.distances, other, other.size)
+  extra_moved =
+    scoring.moved(office, layout, layout.size) - scoring.moved(office, other, other.size)
+  if is_allowed(office, other, max_moved) {
+    is_allowed(office, layout, max_moved)
+      and (extra_walking < 0 or (extra_walking == 0 and extra_moved <= 0))
+  }
+}
+
+// The same, of `start` and of each layout that's one move or swap away from it.
+pub spec fn is_best_around(floor: Floor, max_moved: Size, layout: [Size], start: [Size]) -> Bool {
+  is_as_good(floor, max_moved, layout, start) and every a in 0..start.size {
+    (every zone in 0..floor.office.zones.size {
+      is_as_good(floor, max_moved, layout, start.with_item_at(a, zone))
+    }) and every b in 0..a { is_as_good(floor, max_moved, layout, swapped(start, a, b)) }
+  }
+}
+
+pub data Found {
+  layout: List<Size>,
+  starts: ProofOnly<List<List<Size>>>,  // the layout that each step started from
+}
+
 // Returns the best layout it found that keeps the rules. If it found none, it returns the one that
 // it ended with, which shows the designer what's in the way.
-pub fn search(floor: Floor, max_moved: Size, steps: Size, seed: u64) -> List<Size> {
+pub fn search(floor: Floor, max_moved: Size, steps: Size, seed: u64) -> Found {
+  claim floor.office.seats_every_team(result.layout)
+  claim is_as_good(floor, max_moved, result.layout, floor.office.today())
+  claim result.starts.size == steps and Search.step.calls.size == steps
+  claim if steps > 0 { result.starts[0] == floor.office.today() }
+
+  // No allowed layout that a step could have gone to is better, even if going there was tabu.
+  claim every start in result.starts { is_best_around(floor, max_moved, result.layout, start) }
+
   var state = Search(floor, max_moved, seed)
-  for _ in 0..steps { state.step() }
-  state.best?.layout else state.tally.layout
+  var starts: ProofOnly<List<List<Size>>> = proof_only([])
+  for taken in 0..steps {
+    invariant identical(state.tally.floor, floor) and state.max_moved == max_moved
+    invariant starts.size == taken and Search.step.calls.size == taken
+    invariant (if taken == 0 { state.tally.layout } else { starts[0] }) == floor.office.today()
+    invariant state.has_matched(floor.office.today()) and state.has_matched(state.tally.layout)
+    invariant every start in starts { state.has_matched_around(start) }
+
+    starts = proof_only(starts + [state.tally.layout])
+    state.step()
+  }
+
+  Found { layout: state.best?.layout else state.tally.layout, starts }
 }

@@ -15,7 +15,7 @@ fn optimum(floor: Floor, max_moved: Size) -> Score? {
 }
 
 fn found(floor: Floor, max_moved: Size, steps: Size) -> Score? {
-  counted = floor.recount(search(floor, max_moved, steps, seed: 1))
+  counted = floor.recount(search(floor, max_moved, steps, seed: 1).layout)
   if counted.keeps_rules(max_moved) { counted } else { none }
 }
 
@@ -55,12 +55,12 @@ test "a tabu change is made if it sets a record" {
   floor = row_floor()
   var state = Search(floor, max_moved: 6, seed: 1)
   state.tabu_until = List.filled(4, List.filled(3, 99))
-  expect state.choose() == :swap(2, 1)
+  expect state.choose()?.change == :swap(2, 1)
 }
 
 test "an office with one zone has nothing to try" {
   floor = measured(random_office(1, zone_count: 1, team_count: 3))
-  expect search(floor, max_moved: 9, steps: 500, seed: 1) == [0, 0, 0]
+  expect search(floor, max_moved: 9, steps: 500, seed: 1).layout == [0, 0, 0]
 }
 
 test "a search that has broken the rules for too long goes back to its best layout" {

@@ -25,6 +25,8 @@ pub type Tally {
 
 // Starts from today's layout.
 pub fn Tally.new(floor: Floor) -> Tally {
+  claim identical(result.floor, floor) and result.layout == floor.office.today()
+
   office = floor.office
   layout = office.today()
   Tally {
@@ -100,7 +102,7 @@ pub fn Tally.score_after_swap(self, a: Size, b: Size) -> Score {
 
 pub fn Tally.move(edit self, team: Size, to: Size) {
   require team < @layout.size, to < @floor.office.zones.size
-  claim @layout == (old @layout).with_item_at(team, to)
+  claim @layout == (old @layout).with_item_at(team, to) and identical(@floor, old @floor)
 
   left = @layout[team]
   if left == to { return }
