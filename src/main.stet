@@ -29,6 +29,23 @@ fn compare(floor: Floor, options: Options) -> Comparison {
     result.max_moved == options.max_moved and identical(result.floor, floor)
   }
 
+  // It holds today's layout and both searches', each under its own name, from the options given.
+  claim if succeeds {
+    result.candidates is [today, searched, swapped]
+      and (today.source, searched.source, swapped.source) == (:today, :tabu_search, :random_swaps)
+      and today.layout == floor.office.today()
+      and (any tabu.search(asked, max_moved, steps, seed) returned found {
+        identical(asked, floor)
+          and (max_moved, steps, seed) == (options.max_moved, options.steps, options.seed)
+          and found.layout == searched.layout
+      })
+      and any old_module.random_swaps(asked, max_moved, tries, seed) returned layout {
+        identical(asked, floor)
+          and (max_moved, tries, seed) == (options.max_moved, options.swaps, options.seed)
+          and layout == swapped.layout
+      }
+  }
+
   var comparison = Comparison(floor, options.max_moved)
   found = tabu.search(floor, options.max_moved, options.steps, options.seed)
   comparison.add(:tabu_search, found.layout)
@@ -38,6 +55,27 @@ fn compare(floor: Floor, options: Options) -> Comparison {
 }
 
 fn run(options: Options) {
+  // The plan that's printed is the accepted one, for the designer's office and limit.
+  claim before report.seating_plan(comparison, plan) {
+    comparison.accepted() == plan
+      and (any compare(_, _) returned compared { identical(compared, comparison) })
+      and comparison.max_moved == options.max_moved
+      and any office_file.parse(_) returned office { identical(office, comparison.floor.office) }
+  }
+
+  claim if succeeds {
+    any report.scores(_) returned scores {
+      any report.seating_plan(_, _) returned plan { io.printed() == "{scores}\n{plan}" }
+    }
+  }
+
+  // It never says that there's no plan if one of the three layouts keeps the rules.
+  claim if fails NoPlan(_) {
+    any compare(_, _) returned comparison {
+      comparison.candidates.all(candidate => candidate.breach is not none)
+    }
+  }
+
   office = office_file.parse(io.read(options.office.path()))
   distances = old_module.distances(office)
   floor = Floor(office, distances)

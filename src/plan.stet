@@ -100,6 +100,7 @@ fn judge(floor: Floor, max_moved: Size, source: Source, take layout: List<Size>)
 
 pub fn Comparison.new(floor: Floor, max_moved: Size) -> Comparison {
   claim result.max_moved == max_moved and identical(result.floor, floor)
+  claim result.candidates is [only] and only.source == :today
 
   Comparison {
     floor,
