@@ -18,6 +18,7 @@ pub data Office {
   trips: PairTable,    // how many times a week someone walks from one team to the other
 }
   where (every team in teams { team.today < zones.size })
+    and (every way in walkways { max(way.first, way.second) < zones.size })
     and borders.rows.size == zones.size
     and (every zone in 0..zones.size { borders.rows[zone][zone] != 0 })
 
