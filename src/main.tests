@@ -91,6 +91,14 @@ test "nonsense from Python exits with 3" with scenarios {
   })
 }
 
+test "wrong distances from Python exit with 3, and no figure is printed" with scenarios {
+  Seating.walking_distances.answer_next([[0, 10, 10], [10, 0, 20], [10, 20, 0]])
+  stderr = "neighbors: the Python module failed: its distances aren't the shortest walks\n"
+  with_tool(() => {
+    expect plan_for(row_office, "--max-moved 6") == CommandResult { exit_code: 3, stderr }
+  })
+}
+
 test "a mistake in the input exits with 2" with scenarios {
   with_tool(() => {
     expect run_command("x --max-moved 1")

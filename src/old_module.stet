@@ -3,6 +3,7 @@ import glue
 import ./office { Office, Team, Walkway }
 import ./pair_table { PairTable }
 import ./score { Floor }
+import ./walks
 
 pub data SwapOffice {
   desks: List<Size>,
@@ -26,8 +27,41 @@ pub data NoRoute { first: Text, second: Text }
 // The module raised an exception, or its answer makes no sense.
 pub data ModuleFault { message: Text }
 
+fn is_symmetric(rows: [List<Size?>]) -> Bool {
+  require rows.all(row => row.size == rows.size)
+  claim result == every a in 0..rows.size {
+    every b in 0..rows.size { rows[a][b] == rows[b][a] }
+  }
+
+  for a in 0..rows.size {
+    for b in 0..rows.size {
+      if rows[a][b] != rows[b][a] { return false }
+    }
+  }
+
+  true
+}
+
+// The table holds the first `count` distances of one row.
+spec fn is_copied(rows: [List<Size?>], meters: PairTable, from: Int, count: Int) -> Bool {
+  0 <= from < rows.size and count <= rows[from].size and every to in 0..count {
+    rows[from][to] is some(distance) and distance == meters.cell(from, to)
+  }
+}
+
 // Returns the shortest walk between each two zones, in meters.
 pub fn distances(office: Office) -> PairTable {
+  claim if succeeds { walks.measures(office, result) }
+
+  // The designer is only told to add a walkway if one is really missing.
+  claim if fails NoRoute(e) {
+    any a, first in office.zones {
+      any b, second in office.zones {
+        first.name == e.first and second.name == e.second and walks.is_cut_off(office, a, b)
+      }
+    }
+  }
+
   count = office.zones.size
   rows = Seating.walking_distances(count, office.walkways) catch e {
     fail ModuleFault { message: e.message }
@@ -37,13 +71,23 @@ pub fn distances(office: Office) -> PairTable {
     fail ModuleFault { message: "its table of distances is the wrong size" }
   }
 
+  if not is_symmetric(rows) {
+    fail ModuleFault { message: "a distance differs from the way back" }
+  }
+
+  if not walks.are_shortest(office, rows) {
+    fail ModuleFault { message: "its distances aren't the shortest walks" }
+  }
+
   var meters = PairTable(count)
   for a, first in office.zones {
-    for b, second in office.zones {
-      if rows[a][b] != rows[b][a] {
-        fail ModuleFault { message: "a distance differs from the way back" }
-      }
+    invariant meters.rows.size == count and every x in 0..a { is_copied(rows, meters, x, count) }
 
+    for b, second in office.zones {
+      invariant meters.rows.size == count and every x in 0..a { is_copied(rows, meters, x, count) }
+      invariant is_copied(rows, meters, a, b)
+
+      prove rows[b][a] == rows[a][b]
       meters.set(a, b, rows[a][b] else fail NoRoute { first: first.name, second: second.name })
     }
   }

@@ -39,6 +39,27 @@ test "distances that make no sense are refused" {
   expect distances(random_office(1, zone_count: 2, team_count: 0)) fails ModuleFault { .. }
 }
 
+test "distances that aren't the shortest walks are refused" {
+  answers: List<List<List<Size?>>> = [
+    [[0, 10, 31], [10, 0, 20], [31, 20, 0]],      // a long way round
+    [[0, 10, 29], [10, 0, 20], [29, 20, 0]],      // a shortcut that isn't there
+    [[0, 10, 30], [10, 5, 20], [30, 20, 0]],      // a zone that's 5 meters from itself
+    [[0, 0, 0], [0, 0, 0], [0, 0, 0]],            // no walking at all
+    [[0, 10, none], [10, 0, 20], [none, 20, 0]],  // a route that was missed
+  ]
+  Seating.walking_distances.answer_next(answers[each(0..5)])
+  expect distances(office_file.parse(row_office)) fails ModuleFault {
+    message: "its distances aren't the shortest walks",
+  }
+}
+
+test "a made-up distance to a zone that's cut off is refused" {
+  var sample = office_file.parse(row_office)
+  sample.walkways.truncate(1)
+  Seating.walking_distances.answer_next([[0, 10, 30], [10, 0, 20], [30, 20, 0]])
+  expect distances(sample) fails ModuleFault { .. }
+}
+
 test "Python swaps Design with Support, if six people may move" {
   expect random_swaps(row_floor(), max_moved: 6, tries: 100, seed: 1) == [0, 2, 1, 2]
   expect random_swaps(row_floor(), max_moved: 5, tries: 100, seed: 1) == [0, 1, 2, 2]

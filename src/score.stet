@@ -1,6 +1,7 @@
 // What a layout's score means, and how to count it from scratch.
 import ./office { Noise, Office }
 import ./pair_table { PairTable }
+import ./walks
 
 pub data Score {
   walking: Int,   // meters a week
@@ -24,6 +25,7 @@ pub type Floor {
   pub readonly distances: PairTable,
   pub readonly opposed: PairTable,  // 1 for a quiet team and a loud one
 }
+  claim walks.measures(@office, @distances)
   claim @opposed.rows.size == @office.teams.size
   claim every a in 0..@office.teams.size {
     every b in 0..@office.teams.size { @opposed.cell(a, b) == opposition(@office, a, b) }
@@ -43,6 +45,7 @@ table are_opposed(first: Noise, second: Noise) -> Bool {
 }
 
 pub fn Floor.new(take office: Office, take distances: PairTable) -> Floor {
+  proved require walks.measures(office, distances)
   claim identical(result.office, old office) and identical(result.distances, old distances)
 
   count = office.teams.size

@@ -2,6 +2,7 @@
 part proofs/walks
 
 import ./office { Office, Walkway }
+import ./pair_table { PairTable }
 
 pub spec data Route { ways: List<Walkway> }
 
@@ -27,6 +28,13 @@ pub spec fn is_shortest(office: Office, from: Int, to: Int, meters: Int) -> Bool
   opaque
   can_walk(office, from, to, meters) and every route: Route {
     if leads(office, route.ways, from, to) { meters <= length(route.ways) }
+  }
+}
+
+pub spec fn measures(office: Office, distances: PairTable) -> Bool {
+  opaque
+  every from in 0..office.zones.size {
+    every to in 0..office.zones.size { is_shortest(office, from, to, distances.cell(from, to)) }
   }
 }
 
