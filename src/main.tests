@@ -136,3 +136,27 @@ test "an overfull zone is mended, even though that means more walking" with scen
     expect output.contains("Accepted: Tabu search")
   })
 }
+
+test "the largest numbers that a file may hold give exact figures" with scenarios {
+  // Its meters times its trips is 2^56, and so is the sum of its people.
+  huge = `
+    {
+      "zones": [{"name": "A", "desks": 72057594037927936}, {"name": "B", "desks": 1}],
+      "walkways": [{"between": ["A", "B"], "meters": 268435456}],
+      "borders": [],
+      "teams": [
+        {"name": "Many", "people": 72057594037927935, "zone": "A"},
+        {"name": "One", "people": 1, "zone": "B"}
+      ],
+      "contacts": [{"between": ["Many", "One"], "trips": 268435456}]
+    }
+    `
+  with_tool(() => {
+    output = plan_for(huge, "--max-moved 1 --steps 500 --swaps 10").stdout
+    expect output.lines()[1..3] == [
+      "Today         72,057,594,037,927,936             0  kept",
+      "Tabu search                        0             1  kept",
+    ]
+    expect output.contains("People moved: 1 of 72057594037927936 (at most 1 allowed)")
+  })
+}

@@ -53,3 +53,30 @@ test "a damaged file is read or refused, and never panics" (position: u16, new_b
   if new_byte is some(byte) { source[index] = byte } else { source.truncate(index) }
   _ = parse(source) catch e { expect not e.message.is_empty() }
 }
+
+test "a walkway or a border from a zone to itself is refused" {
+  expect refusal(`["Middle", "East"],`, `["East", "East"],`) == `a walkway names "East" twice`
+  expect refusal(`["Middle", "East"]]`, `["East", "East"]]`) == `a border names "East" twice`
+}
+
+test "all five lists are required" {
+  lists = ["zones", "walkways", "borders", "teams", "contacts"]
+  missing = lists[each(0..5)]
+  fields = lists.filter(name => name != missing).map(name => "\"{name}\": []")
+  _ = parse("\{{fields.join(", ")}}") catch e {
+    expect e.message.contains(missing)
+    return
+  }
+
+  panic("the file was accepted")
+}
+
+test "a total may be 2^56, and no more" {
+  // The other teams have 8 people. The other walkway has 10 meters, and there are 6 trips.
+  limit = 1 << 56
+  too_many = "the people, meters or trips are too many to add up"
+  expect refusal(`"people": 4`, "\"people\": {limit - 8}") == "accepted"
+  expect refusal(`"people": 4`, "\"people\": {limit - 7}") == too_many
+  expect refusal(`"meters": 20`, "\"meters\": {limit / 6 - 10}") == "accepted"
+  expect refusal(`"meters": 20`, "\"meters\": {limit / 6 - 9}") == too_many
+}

@@ -52,6 +52,17 @@ fn first_breach(office: Office, layout: [Size], max_moved: Size) -> Breach? {
   require office.seats_every_team(layout)
   claim (result is none) == is_allowed(office, layout, max_moved)
 
+  // The rule that it names really is broken, and those before it are kept.
+  claim if result is some(breach) {
+    match breach {
+      :overfull(zone) => zone < office.zones.size
+        and office.seated(layout, zone, layout.size) > office.zones[zone].desks
+      :noisy(quiet, loud) =>
+        has_desks_for_all(office, layout) and is_disturbed(office, layout, quiet, loud)
+      :moves_too_many => has_desks_for_all(office, layout) and keeps_quiet(office, layout)
+    }
+  }
+
   for number, zone in office.zones {
     invariant every done in 0..number {
       office.seated(layout, done, office.teams.size) <= office.zones[done].desks
