@@ -1,6 +1,6 @@
 // Words the comparison and the seating plan for the designer.
 import unicode
-import ./office { Office }
+import ./office { Office, Team }
 import ./plan { Candidate, Comparison, Source }
 
 table title(source: Source) -> Str {
@@ -37,10 +37,44 @@ pub fn scores(comparison: Comparison) -> Text {
   unicode.format_table(rows, [:left, :right, :right])
 }
 
+// The teams among the first `count` that a layout puts in a zone.
+spec fn teams_in(office: Office, layout: [Size], zone: Size, count: Int) -> [Team] {
+  if count <= 0 or count > office.teams.size or count > layout.size { return [] }
+  earlier = teams_in(office, layout, zone, count - 1)
+  if layout[count - 1] == zone { earlier + [office.teams[count - 1]] } else { earlier }
+}
+
+// The row tells the movers who the team is, how many they are, and where they sit if they move.
+spec fn lists(row: [Text], office: Office, team: Team, zone: Size) -> Bool {
+  row.size == (if team.today == zone { 4 } else { 5 })
+    and row[2].starts_with(team.name)
+    and row[3] == "{team.people}"
+    and if team.today != zone {
+      office.zones.get(team.today) is some(origin) and row[4] == origin.name
+    }
+}
+
 // Returns a row for each team in the zone. A corridor, which has no desks, gets none.
 fn zone_rows(office: Office, layout: [Size], number: Size) -> List<List<Text>> {
+  require office.seats_every_team(layout), number < office.zones.size
+
+  spec teams = teams_in(office, layout, number, layout.size)
+  spec desks = office.zones[number].desks
+  claim result.size == max(teams.size, if desks > 0 { 1 } else { 0 })
+  claim every at, team in teams { lists(result[at], office, team, number) }
+  claim if result.first() is some(row) {
+    row.size >= 2
+      and row[0] == office.zones[number].name
+      and row[1] == "{office.seated(layout, number, layout.size)} of {desks}"
+  }
+
   var rows = List<List<Text>>()
   for index, team in office.teams {
+    invariant rows.size == teams_in(office, layout, number, index).size
+    invariant every at, listed in teams_in(office, layout, number, index) {
+      lists(rows[at], office, listed, number)
+    }
+
     if layout[index] != number { continue }
     label: Text = if team.noise == :normal { team.name } else { "{team.name} ({team.noise.name})" }
     var row: List<Text> = ["", "", label, "{team.people}"]
