@@ -81,13 +81,10 @@ pub fn distances(office: Office) -> PairTable {
 
   var meters = PairTable(count)
   for a, first in office.zones {
-    invariant meters.rows.size == count and every x in 0..a { is_copied(rows, meters, x, count) }
-
     for b, second in office.zones {
       invariant meters.rows.size == count and every x in 0..a { is_copied(rows, meters, x, count) }
       invariant is_copied(rows, meters, a, b)
 
-      prove rows[b][a] == rows[a][b]
       meters.set(a, b, rows[a][b] else fail NoRoute { first: first.name, second: second.name })
     }
   }

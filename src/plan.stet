@@ -4,7 +4,7 @@ part proofs/plan
 
 import ./office { Office }
 import ./pair_table { PairTable }
-import ./score { Floor, Score, deskless, pair_total, share }
+import ./score { Floor, Score, pair_total, share }
 
 pub spec fn has_desks_for_all(office: Office, layout: [Size]) -> Bool {
   every zone in 0..office.zones.size {
@@ -42,7 +42,6 @@ pub proof fn score_tells_what_is_allowed(
   require floor.office.seats_every_team(layout), floor.is_score_of(layout, score)
   claim score.keeps_rules(max_moved) == is_allowed(floor.office, layout, max_moved)
 
-  nobody_is_deskless(floor.office, layout, floor.office.zones.size)
   nobody_clashes(floor, layout)
 }
 

@@ -51,12 +51,6 @@ pub fn Floor.new(take office: Office, take distances: PairTable) -> Floor {
   count = office.teams.size
   var opposed = PairTable(count)
   for a, first in office.teams {
-    invariant opposed.rows.size == count and every x in 0..count {
-      every y in 0..count {
-        opposed.cell(x, y) == if min(x, y) < a { opposition(office, x, y) } else { 0 }
-      }
-    }
-
     for b, second in office.teams {
       invariant opposed.rows.size == count and every x in 0..count {
         every y in 0..count {

@@ -134,7 +134,6 @@ fn Search.choose(self) -> Choice? {
     invariant @is_sound(chosen) and @has_tried_teams(chosen, a)
 
     for there in 0..@tally.floor.office.zones.size {
-      invariant @is_sound(chosen) and @has_tried_teams(chosen, a)
       invariant @has_tried_moves(chosen, a, there)
 
       if there == here { continue }
@@ -171,7 +170,6 @@ fn Search.return_to_best(edit self) {
   @steps_astray = 0
   layout = @best?.layout else return
   for team, zone in layout {
-    invariant identical(@tally.floor, old @tally.floor)
     invariant every done in 0..team { @tally.layout[done] == layout[done] }
 
     @tally.move(team, zone)

@@ -63,10 +63,6 @@ pub fn are_shortest(office: Office, rows: [List<Size?>]) -> Bool {
 
   exits = exits_by_zone(office)
   for from, row in rows {
-    invariant every done in 0..from {
-      every to in 0..rows.size { is_distance(office, done, to, rows[done][to]) }
-    }
-
     if row[from] != 0 or has_shortcut(office, row) { return false }
     if not can_walk_all(office, exits, from, row) { return false }
     prove every to in 0..rows.size { is_distance(office, from, to, row[to]) } by {
@@ -95,8 +91,6 @@ fn exits_by_zone(office: Office) -> List<List<Walkway>> {
 
   var exits = List.filled(office.zones.size, List<Walkway>())
   for way in office.walkways {
-    invariant are_exits(office, exits)
-
     exits[way.first].push(way)
     exits[way.second].push(way)
   }
@@ -118,7 +112,6 @@ fn can_walk_all(office: Office, exits: [List<Walkway>], from: Size, row: [Size?]
   is_reached[from] = true
   proof staying_put(office, from)
   while waiting.pop() is some(here) {
-    invariant is_reached.size == row.size
     invariant every zone in waiting { is_walked(office, row, from, zone) }
     invariant every zone in 0..row.size {
       if is_reached[zone] { is_walked(office, row, from, zone) }
@@ -126,12 +119,6 @@ fn can_walk_all(office: Office, exits: [List<Walkway>], from: Size, row: [Size?]
 
     walked = row[here] else panic("only a zone that has a distance is reached")
     for way in exits[here] {
-      invariant is_reached.size == row.size
-      invariant every zone in waiting { is_walked(office, row, from, zone) }
-      invariant every zone in 0..row.size {
-        if is_reached[zone] { is_walked(office, row, from, zone) }
-      }
-
       there = if way.first == here { way.second } else { way.first }
       if not is_reached[there] and row[there] is some(meters) and meters == walked + way.meters {
         proof walking_on(office, from, here, walked, way, there)

@@ -1,16 +1,5 @@
 part of plan
 
-// Each count in a score adds up terms that aren't negative, so it's 0 just when all of them are.
-proof fn nobody_is_deskless(office: Office, layout: [Size], count: Int) {
-  require 0 <= count <= office.zones.size
-  claim deskless(office, layout, count) >= 0
-  claim (deskless(office, layout, count) == 0) == every zone in 0..count {
-    office.seated(layout, zone, office.teams.size) <= office.zones[zone].desks
-  }
-
-  if count > 0 { nobody_is_deskless(office, layout, count - 1) }
-}
-
 spec fn adds_nothing(weights: PairTable, costs: PairTable, layout: [Size], a: Int, b: Int) -> Bool {
   min(a, b) < 0
     or max(a, b) >= layout.size
@@ -18,6 +7,7 @@ spec fn adds_nothing(weights: PairTable, costs: PairTable, layout: [Size], a: In
     or costs.cell(layout[a], layout[b]) == 0
 }
 
+// No term is negative, so a sum is 0 just when all of its terms are.
 proof fn share_is_zero(
   weights: PairTable,
   costs: PairTable,
@@ -54,6 +44,8 @@ proof fn nobody_clashes(floor: Floor, layout: [Size]) {
     == keeps_quiet(office, layout)
 
   total_is_zero(floor.opposed, office.borders, layout, layout.size)
+
+  // This is why each zone has to border itself, and `opposed` has to mark just the right pairs.
   prove every a in 0..layout.size {
     every b in 0..layout.size {
       adds_nothing(floor.opposed, office.borders, layout, a, b)

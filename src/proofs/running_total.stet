@@ -86,6 +86,4 @@ proof fn total_after_swap(weights: PairTable, costs: PairTable, layout: [Size], 
   total_after_move(weights, costs, layout.with_item_at(a, there), b, here, count)
   share_after_move(weights, costs, layout, a, there, b, here, count)
   share_after_move(weights, costs, layout, a, there, b, there, count)
-  prove weights.cell(a, b) == weights.cell(b, a)
-    and costs.cell(here, there) == costs.cell(there, here)
 }

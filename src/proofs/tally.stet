@@ -75,6 +75,5 @@ proof fn counts_after_swap(office: Office, layout: [Size], a: Size, b: Size) {
   seated_after_move(office, layout, a, layout[b], layout.size)
   deskless_after_move(office, layout, a, layout[b], office.zones.size)
   deskless_after_move(office, halfway, b, layout[a], office.zones.size)
-  moved_after_move(office, layout, a, layout[b], layout.size)
   moved_after_move(office, halfway, b, layout[a], layout.size)
 }
