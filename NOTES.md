@@ -18,6 +18,7 @@
 5. Every team has a zone, and the plan's walking and people moved are the true figures.
 6. Nobody moves for nothing: if today's layout keeps the rules, a plan that moves anyone has less
    walking than today.
+7. Every distance is the shortest walk along the office's walkways, whatever Python answers.
 
 ## Other rules that a user would notice
 - Walking within a zone counts as 0 meters.
@@ -28,5 +29,5 @@
   field, a team of no people, and a walkway, border or contact whose two ends are the same.
 - Numbers are whole. An office is refused if its total people, meters or trips, or its total meters
   times its total trips, is over 2^56.
-- A zone with no desks is left out of the seating plan. A team that starts in one has to move, so
-  that's a way to place a new team.
+- The seating plan lists every zone that has desks, even an empty one. A zone with no desks is left
+  out. A team that starts in one has to move, so that's a way to place a new team.
