@@ -97,6 +97,9 @@ pub fn seating_plan(comparison: Comparison, accepted: Candidate) -> Text {
   // No caller can present a plan that breaks a rule, or whose figures are wrong.
   proved require plan.is_allowed(comparison.floor.office, accepted.layout, comparison.max_moved)
   proved require comparison.floor.is_score_of(accepted.layout, accepted.score)
+  claim before zone_rows(listed, layout, _) {
+    identical(listed, comparison.floor.office) and layout == accepted.layout
+  }
 
   office = comparison.floor.office
   var rows: List<List<Text>> = [["Zone", "Desks used", "Team", "People", "Moves from"]]
