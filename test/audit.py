@@ -15,9 +15,9 @@ from itertools import product
 Score = namedtuple("Score", "walking moved rules")
 
 
-def grid_office(side, spare_desks):
+def grid_office(side, spare_desks, seed=None):
     """A square of zones with three teams in each. A zone's spare desks are one of those given."""
-    rng = random.Random(side)
+    rng = random.Random(side if seed is None else seed)
     zones = [f"Zone {number}" for number in range(side * side)]
     edges = [(zones[at - 1], zone) for at, zone in enumerate(zones) if at % side]
     edges += zip(zones, zones[side:])
@@ -39,6 +39,15 @@ def grid_office(side, spare_desks):
             {"between": rng.sample(names, 2), "trips": rng.randint(1, 50)} for _ in names * 2
         ],
     }
+
+
+def misplace(office, count, seed):
+    """Puts some teams in zones picked at random. Returns the people who'd move to undo that."""
+    rng = random.Random(seed)
+    teams = rng.sample(office["teams"], count)
+    for team in teams:
+        team["zone"] = rng.choice(office["zones"])["name"]
+    return people(teams)
 
 
 def small_office(seed):
@@ -210,3 +219,8 @@ outcomes = {
     for seed, steps in product(range(30), [0, 200])
 }
 assert outcomes == {"Today", "Tabu search", "Random swaps", None}, outcomes
+
+# A floor with no spare desk has a plan that moves three teams. A higher limit mustn't lose it.
+full = grid_office(side=4, spare_desks=[0], seed=30)
+for limit in misplace(full, count=3, seed=30), people(full["teams"]):
+    assert audit(full, limit, steps=3000, swaps=0)[1], f"no plan if {limit} people may move"
