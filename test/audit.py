@@ -224,3 +224,21 @@ assert outcomes == {"Today", "Tabu search", "Random swaps", None}, outcomes
 full = grid_office(side=4, spare_desks=[0], seed=30)
 for limit in misplace(full, count=3, seed=30), people(full["teams"]):
     assert audit(full, limit, steps=3000, swaps=0)[1], f"no plan if {limit} people may move"
+
+# Each of these floors is made from a layout that keeps the rules, so each has a plan.
+missed = []
+for seed in range(24):
+    full = grid_office(side=4, spare_desks=[0], seed=seed)
+    del full["contacts"][[15, 48, 96][seed % 3] :]
+    misplace(full, count=[4, 8][seed % 2], seed=seed)
+    if not audit(full, people(full["teams"]), steps=5000, swaps=0)[1]:
+        missed.append(seed)
+assert not missed, f"no plan for the seeds {missed}"
+
+# So has a floor whose 300 teams are all new, and it takes a step to seat each of them.
+new = grid_office(side=10, spare_desks=range(3))
+new["zones"].append({"name": "Lobby", "desks": 0})
+new["walkways"].append({"between": ["Lobby", "Zone 0"], "meters": 5})
+for team in new["teams"]:
+    team["zone"] = "Lobby"
+assert audit(new, people(new["teams"]), steps=1000, swaps=0)[1]
