@@ -163,12 +163,21 @@ fn Search.move(edit self, team: Size, to: Size) {
   @tally.move(team, to)
 }
 
-// Where no desk is spare, a search that has strayed far may never keep the rules again by itself.
-fn Search.return_to_best(edit self) {
-  claim if (old self).has_matched(old @tally.layout) { @has_matched(@tally.layout) }
+// How many steps in a row may break the rules. Mending today's layout may take a step for each
+// team, and as many again to make them fit, so the search waits longer until it has first kept
+// them.
+fn Search.patience(self) -> Int {
+  max_steps_astray + if @best is none { 2 * @tally.layout.size } else { 0 }
+}
+
+// Where no desk is spare, a search that has strayed far may never keep the rules by itself. So it
+// goes back to its best layout, or to today's if it has none yet.
+fn Search.go_back(edit self) {
+  proved require @has_matched(@tally.floor.office.today())
+  claim @has_matched(@tally.layout)
 
   @steps_astray = 0
-  layout = @best?.layout else return
+  layout = @best?.layout else @tally.floor.office.today()
   for team, zone in layout {
     invariant every done in 0..team { @tally.layout[done] == layout[done] }
 
@@ -177,7 +186,7 @@ fn Search.return_to_best(edit self) {
 }
 
 fn Search.step(edit self) {
-  proved require @has_matched(@tally.layout)
+  proved require @has_matched(@tally.layout), @has_matched(@tally.floor.office.today())
   claim @has_matched(@tally.layout) and @has_matched_around(old @tally.layout)
 
   match @choose()?.change {
@@ -197,7 +206,7 @@ fn Search.step(edit self) {
   @prices.adjust(@tally.score(), @max_moved, edit @rng)
   @steps_taken += 1
   @steps_astray = if @tally.score().keeps_rules(@max_moved) { 0 } else { @steps_astray + 1 }
-  if @steps_astray == max_steps_astray { @return_to_best() }
+  if @steps_astray == @patience() { @go_back() }
 }
 
 // Says whether `layout` keeps the rules, and `other` has neither less walking, nor the same walking

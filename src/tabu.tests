@@ -74,6 +74,15 @@ test "a search that has broken the rules for too long goes back to its best layo
   expect state.tally.layout == [0, 1, 2, 2]
 }
 
+test "a search that has never kept the rules waits longer, and then goes back to today's layout" {
+  floor = measured(office_file.parse(row_office.replace(`"desks": 6`, `"desks": 1`)))
+  var state = Search(floor, max_moved: 12, seed: 1)
+  for _ in 0..max_steps_astray + 7 { state.step() }
+  expect state.steps_astray == max_steps_astray + 7
+  state.step()
+  expect state.steps_astray == 0 and state.tally.layout == [0, 1, 2, 2]
+}
+
 test "of two changes that save as much walking, the one that moves fewer people is made" {
   // There's room for Sales (4 people) to join Support (3), or for Support to join Sales.
   roomy = row_office
