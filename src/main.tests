@@ -160,3 +160,36 @@ test "the largest numbers that a file may hold give exact figures" with scenario
     expect output.contains("People moved: 1 of 72057594037927936 (at most 1 allowed)")
   })
 }
+
+test "a team isn't told to move if it could as well stay" with scenarios {
+  // Once Apps is in the middle, Legal is as near to it from the east as from the west.
+  office = `
+    {
+      "zones": [
+        {"name": "West", "desks": 14}, {"name": "Middle", "desks": 18}, {"name": "East", "desks": 16}
+      ],
+      "walkways": [
+        {"between": ["West", "Middle"], "meters": 25}, {"between": ["Middle", "East"], "meters": 25}
+      ],
+      "borders": [],
+      "teams": [
+        {"name": "Sales", "people": 6, "zone": "West"},
+        {"name": "Apps", "people": 5, "zone": "West"},
+        {"name": "Support", "people": 12, "zone": "Middle"},
+        {"name": "Design", "people": 3, "zone": "Middle"},
+        {"name": "Legal", "people": 7, "zone": "East"},
+        {"name": "Product", "people": 6, "zone": "East"}
+      ],
+      "contacts": [
+        {"between": ["Design", "Product"], "trips": 41},
+        {"between": ["Apps", "Product"], "trips": 41},
+        {"between": ["Apps", "Legal"], "trips": 25}
+      ]
+    }
+    `
+  with_tool(() => {
+    output = plan_for(office, "--max-moved 39 --steps 1 --swaps 200").stdout
+    expect output.lines()[3] == "Random swaps          1,650             8  kept"
+    expect output.contains("Accepted: Random swaps\nPeople moved: 8 of 39 ")
+  })
+}
