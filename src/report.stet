@@ -1,5 +1,6 @@
 // Words the comparison and the seating plan for the designer.
 import unicode
+import ./needless
 import ./office { Office, Team }
 import ./plan { Candidate, Comparison, Source }
 
@@ -94,9 +95,10 @@ fn zone_rows(office: Office, layout: [Size], number: Size) -> List<List<Text>> {
 }
 
 pub fn seating_plan(comparison: Comparison, accepted: Candidate) -> Text {
-  // No caller can present a plan that breaks a rule, or whose figures are wrong.
+  // No caller can present a plan that breaks a rule, has wrong figures or moves a team for nothing.
   proved require plan.is_allowed(comparison.floor.office, accepted.layout, comparison.max_moved)
   proved require comparison.floor.is_score_of(accepted.layout, accepted.score)
+  proved require needless.has_none(comparison.floor, comparison.max_moved, accepted.layout)
   claim before zone_rows(listed, layout, _) {
     identical(listed, comparison.floor.office) and layout == accepted.layout
   }
