@@ -16,8 +16,9 @@
 3. The running score always equals a full recount.
 4. The accepted plan never moves more people than the designer allowed.
 5. Every team has a zone, and the plan's walking and people moved are the true figures.
-6. Nobody moves for nothing: if today's layout keeps the rules, a plan that moves anyone has less
-   walking than today.
+6. Nobody moves for nothing: no team that moves, and no two together, could stay with the rules kept
+   and no more walking. If today's layout keeps the rules, a plan that moves anyone has less walking
+   than today.
 7. Every distance is the shortest walk along the office's walkways, whatever Python answers.
 
 ## Other rules that a user would notice

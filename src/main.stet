@@ -4,6 +4,7 @@
 import cli
 import io
 import system
+import ./needless
 import ./office_file
 import ./old_module
 import ./plan { Comparison }
@@ -37,20 +38,26 @@ fn compare(floor: Floor, options: Options) -> Comparison {
       and (any tabu.search(asked, max_moved, steps, seed) returned found {
         identical(asked, floor)
           and (max_moved, steps, seed) == (options.max_moved, options.steps, options.seed)
-          and found.layout == searched.layout
+          and needless.is_trimmed_from(floor, options.max_moved, searched.layout, found.layout)
       })
       and any old_module.random_swaps(asked, max_moved, tries, seed) returned layout {
         identical(asked, floor)
           and (max_moved, tries, seed) == (options.max_moved, options.swaps, options.seed)
-          and layout == swapped.layout
+          and needless.is_trimmed_from(floor, options.max_moved, swapped.layout, layout)
       }
+  }
+
+  claim if succeeds {
+    every candidate in result.candidates {
+      needless.has_none(floor, options.max_moved, candidate.layout)
+    }
   }
 
   var comparison = Comparison(floor, options.max_moved)
   found = tabu.search(floor, options.max_moved, options.steps, options.seed)
-  comparison.add(:tabu_search, found.layout)
+  comparison.add(:tabu_search, needless.trimmed(floor, options.max_moved, found.layout))
   swapped = old_module.random_swaps(floor, options.max_moved, options.swaps, options.seed)
-  comparison.add(:random_swaps, swapped)
+  comparison.add(:random_swaps, needless.trimmed(floor, options.max_moved, swapped))
   comparison
 }
 
