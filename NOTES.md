@@ -8,6 +8,8 @@
 - **May a quiet team share a zone with a loud one?** No. Sharing counts as bordering.
 - **What if today's layout already breaks a rule?** The plan has to mend it within the move limit,
   even if that means more walking. If no such plan is found, none is presented.
+- **Is a tiny saving worth a move?** Taken as yes. Within the limit, any number of people may move to
+  save one meter a week.
 - **May a team be split between zones?** No. A designer who wants that lists it as two teams.
 
 ## Rules that must always hold
