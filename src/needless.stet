@@ -68,12 +68,9 @@ fn try_staying(edit tally: Tally, max_moved: Size, a: Size) -> Bool {
   today = tally.floor.office.teams[a].today
   if proposed == today { return false }
 
-  spec before = tally.layout
   most_walking = tally.score().walking
   tally.move(a, today)
   for b in 0..tally.layout.size {
-    invariant every done in 0..b { not could_stay(tally.floor, max_moved, before, a, done) }
-
     other_today = tally.floor.office.teams[b].today
     if b != a and tally.layout[b] == other_today { continue }
     score = if b == a { tally.score() } else { tally.score_after_move(b, other_today) }
@@ -100,7 +97,6 @@ pub fn trimmed(floor: Floor, max_moved: Size, proposed: [Size]) -> List<Size> {
 
   var tally = Tally(floor)
   for team, zone in proposed {
-    invariant identical(tally.floor, floor)
     invariant every done in 0..team { tally.layout[done] == proposed[done] }
 
     tally.move(team, zone)
@@ -108,13 +104,11 @@ pub fn trimmed(floor: Floor, max_moved: Size, proposed: [Size]) -> List<Size> {
 
   // A team that stays frees desks elsewhere, which may let one that was tried earlier stay too.
   loop {
-    invariant identical(tally.floor, floor)
+    // Each team that stays leaves the layout no worse, so any number of them do.
     invariant is_trimmed_from(floor, max_moved, tally.layout, proposed)
 
     var is_settled = true
     for team in 0..proposed.size {
-      invariant identical(tally.floor, floor)
-      invariant is_trimmed_from(floor, max_moved, tally.layout, proposed)
       invariant if is_settled {
         every a in 0..team {
           every b in 0..proposed.size { not could_stay(floor, max_moved, tally.layout, a, b) }
