@@ -1,35 +1,43 @@
 # Notes
 
 ## Open questions about the spec
-- **Which are "both layouts"?** Taken as the random swaps' and the tabu search's. Today's layout
-  is recounted and shown beside them, which covers the other reading too.
-- **What if the random swaps do better?** Then their layout is accepted, since the designer wants
-  the better plan whoever found it.
-- **May a quiet team share a zone with a loud one?** No. Sharing counts as bordering.
-- **What if today's layout already breaks a rule?** The plan has to mend it within the move limit,
-  even if that means more walking. If no such plan is found, none is presented.
-- **Is a tiny saving worth a move?** Taken as yes. Within the limit, any number of people may move to
-  save one meter a week.
-- **May a team be split between zones?** No. A designer who wants that lists it as two teams.
+None.
 
 ## Rules that must always hold
 1. No zone holds more people than it has desks.
 2. A quiet team never borders a loud one.
-3. The running score always equals a full recount.
+3. The running score, needs included, always equals a full recount.
 4. The accepted plan never moves more people than the designer allowed.
 5. Every team has a zone, and the plan's walking and people moved are the true figures.
 6. Nobody moves for nothing: no team that moves, and no two together, could stay with the rules kept
    and no more walking. If today's layout keeps the rules, a plan that moves anyone has less walking
-   than today.
+   than today. A need is a rule, so a move that it calls for isn't for nothing.
 7. Every distance is the shortest walk along the office's walkways, whatever Python answers.
+8. The accepted plan meets every need.
+9. A reason given for having no plan is true: no layout could keep the rules.
 
 ## Other rules that a user would notice
+- The spec's "both layouts" are the random swaps' and the tabu search's. Today's is recounted and
+  shown beside them. If the random swaps do better, their layout is accepted.
+- A quiet team may not share a zone with a loud one. Sharing counts as bordering.
+- If today's layout breaks a rule or a need, the plan has to mend it within the move limit, even if
+  that means more walking. If no such plan is found, none is presented.
+- Any saving is worth a move. Within the limit, any number of people may move to save a meter a week.
+- A team is never split between zones. A designer who wants that lists it as two teams.
+- All of a team's needs apply. Needs that contradict each other aren't bad input, and leave no plan.
+- The tabu search works toward the needs. The random swaps don't know them, but are judged by them.
 - Walking within a zone counts as 0 meters.
 - Contacts that name the same two teams are added up, in either order.
 - A tie in walking goes to the layout that moves fewer people, and then to the one listed first.
-- If there's no plan, the table of layouts is still printed, with the first rule that each breaks.
-- Names have to match exactly. A blank, repeated or unknown name is refused, and so are an unknown
-  field, a team of no people, and a walkway, border or contact whose two ends are the same.
+- The table of layouts names the first rule that each breaks: desks, noise, the needs as listed, and
+  then the move limit. It's printed even if there's no plan, and so is the table of needs.
+- With no plan, the message names the first team that's too large for every zone that it may use. If
+  there's none, it gives the people whom `only_in` and `never_in` move, if they're over the limit.
+- Names have to match exactly, so two that only look alike are different. A blank, repeated or
+  unknown name is refused, and so are an unknown field, a team of no people, and a walkway, border,
+  contact or need whose two ends are the same.
+- A need is refused unless it's exactly one of the five kinds, so a field that's `null` is too. A need
+  that's listed twice is accepted, and gets two rows.
 - Numbers are whole. An office is refused if its total people, meters or trips, or its total meters
   times its total trips, is over 2^56.
 - The seating plan lists every zone that has desks, even an empty one. A zone with no desks is left
