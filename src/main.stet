@@ -14,7 +14,7 @@ import ./tabu
 
 // Seats teams near the teams that they work with.
 data Options {
-  office: cli.File,      // a JSON file of zones, walkways, borders, teams and contacts
+  office: cli.File,      // a JSON file of zones, walkways, borders, teams, contacts and needs
   max_moved: Size,       // the most people that the plan may move
   steps: Size = 20_000,  // how many steps the tabu search takes
   swaps: Size = 20_000,  // how many random swaps the old module tries

@@ -10,17 +10,36 @@ pub data Zone is Json { name: Text, desks: Size }
 pub data Team { name: Text, people: Size, noise: Noise, today: Size }
 pub data Walkway { first: Size, second: Size, meters: Size }
 
+// Where the designer says that teams have to sit. Teams and zones are in the designer's order.
+pub type Need =
+  | only_in(team: Size, zones: Set<Size>)
+  | never_in(team: Size, zones: Set<Size>)
+  | alone(team: Size)
+  | at_most(first: Size, second: Size, meters: Int)
+  | at_least(first: Size, second: Size, meters: Int)
+
+// Says whether it's about one of the first `count` teams, or two different ones.
+pub fn Need.is_among(self, count: Size) -> Bool {
+  match self {
+    :only_in(team, _) | :never_in(team, _) | :alone(team) => team < count
+    :at_most(first, second, _) | :at_least(first, second, _) =>
+      first != second and max(first, second) < count
+  }
+}
+
 pub data Office {
   zones: List<Zone>,
   teams: List<Team>,
   walkways: List<Walkway>,
   borders: PairTable,  // 1 for two zones that noise carries between, and for a zone and itself
   trips: PairTable,    // how many times a week someone walks from one team to the other
+  needs: List<Need> = [],
 }
   where (every team in teams { team.today < zones.size })
     and (every way in walkways { max(way.first, way.second) < zones.size })
     and borders.rows.size == zones.size
     and (every zone in 0..zones.size { borders.rows[zone][zone] != 0 })
+    and (every need in needs { need.is_among(teams.size) })
 
 pub fn Office.today(self) -> List<Size> { @teams.map(team => team.today) }
 

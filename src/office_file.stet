@@ -1,13 +1,27 @@
 // Reads the designer's JSON file, checks it, and replaces its names with numbers.
 import json { Json }
-import ./office { Noise, Office, Team, Walkway, Zone }
+import ./office { Need, Noise, Office, Team, Walkway, Zone }
 import ./pair_table { PairTable }
 
 type Positive = Size where it >= 1
+type Meters = Int where it >= 0
 
 data TeamEntry { name: Text, people: Positive, zone: Text, noise: Noise = :normal }
 data WalkwayEntry { between: (Text, Text), meters: Size }
 data ContactEntry { between: (Text, Text), trips: Size }
+
+// Which fields are there tells the kind of need.
+data NeedEntry {
+  team: Text?,
+  only_in: List<Text>?,
+  never_in: List<Text>?,
+  alone: Bool?,
+  between: (Text, Text)?,
+  max_meters: Meters?,
+  min_meters: Meters?,
+}
+
+NeedEntry is Json { null_is_none = false }
 
 data OfficeFile is Json {
   zones: List<Zone>,
@@ -16,6 +30,7 @@ data OfficeFile is Json {
   borders: List<(Text, Text)>,
   teams: List<TeamEntry>,
   contacts: List<ContactEntry>,
+  needs: List<NeedEntry> = [],
 }
 
 pub data InvalidOffice { message: Text }
@@ -48,6 +63,45 @@ fn Names.find_pair(self, pair: (Text, Text), named_by: Str) -> (Size, Size) {
   }
 
   (@find(pair.0, named_by), @find(pair.1, named_by))
+}
+
+fn Names.find_all(self, names: [Text], named_by: Str) -> Set<Size> {
+  if names.is_empty() {
+    fail InvalidOffice { message: "{named_by} names no {@kind}" }
+  }
+
+  var numbers = Set<Size>()
+  for name in names {
+    is_new = numbers.add(@find(name, named_by))
+    if not is_new {
+      fail InvalidOffice { message: "{named_by} names \"{name}\" twice" }
+    }
+  }
+
+  numbers
+}
+
+fn NeedEntry.numbered(self, label: Str, teams: Names, zones: Names) -> Need {
+  match (@team, @only_in, @never_in, @alone, @between, @max_meters, @min_meters) {
+    (some(team), some(names), none, none, none, none, none) =>
+      :only_in(teams.find(team, label), zones.find_all(names, label))
+    (some(team), none, some(names), none, none, none, none) =>
+      :never_in(teams.find(team, label), zones.find_all(names, label))
+    (some(team), none, none, some(true), none, none, none) => :alone(teams.find(team, label))
+    (none, none, none, none, some(pair), some(meters), none) => {
+      (first, second) = teams.find_pair(pair, label)
+      :at_most(first, second, meters)
+    }
+    (none, none, none, none, some(pair), none, some(meters)) => {
+      (first, second) = teams.find_pair(pair, label)
+      :at_least(first, second, meters)
+    }
+    else => {
+      kinds = `"team" with one of "only_in", "never_in" and "alone": true, `
+        + `or "between" with one of "max_meters" and "min_meters"`
+      fail InvalidOffice { message: "{label} has to be {kinds}" }
+    }
+  }
 }
 
 // No walk is longer than all the walkways together, so if these totals fit, every score does.
@@ -95,5 +149,10 @@ pub fn parse(source: [u8]) -> Office {
     trips.set(first, second, trips.at(first, second) + contact.trips)
   }
 
-  Office { zones: file.zones, teams, walkways, borders, trips }
+  var needs = List<Need>()
+  for number, need in file.needs {
+    needs.push(need.numbered("needs[{number}]", team_names, zone_names))
+  }
+
+  Office { zones: file.zones, teams, walkways, borders, trips, needs }
 }

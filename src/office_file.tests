@@ -1,4 +1,4 @@
-import ./samples { row_office }
+import ./samples { five_needs, row_office, row_office_with }
 
 // Returns the message for the sample office after one edit.
 fn refusal(written: Str, changed_to: Str) -> Text {
@@ -48,7 +48,8 @@ test "a number that's out of range is refused" {
 }
 
 test "a damaged file is read or refused, and never panics" (position: u16, new_byte: u8?) {
-  var source = copy row_office.bytes
+  whole: Text = if each(false, true) { row_office_with(five_needs) } else { row_office }
+  var source = copy whole.bytes
   index = Int(position) % source.size
   if new_byte is some(byte) { source[index] = byte } else { source.truncate(index) }
   _ = parse(source) catch e { expect not e.message.is_empty() }
@@ -79,4 +80,64 @@ test "a total may be 2^56, and no more" {
   expect refusal(`"people": 4`, "\"people\": {limit - 7}") == too_many
   expect refusal(`"meters": 20`, "\"meters\": {limit / 6 - 10}") == "accepted"
   expect refusal(`"meters": 20`, "\"meters\": {limit / 6 - 9}") == too_many
+}
+
+// Returns the message for an entry that follows a good one.
+fn need_refusal(entry: Str) -> Text {
+  _ = parse(row_office_with(`{"team": "Sales", "alone": true}, ` + entry)) catch e {
+    return e.message
+  }
+
+  "accepted"
+}
+
+test "each kind of need is read, and the list may be empty or absent" {
+  expect parse(row_office_with(five_needs)).needs == [
+    :only_in(3, Set.of([Size(2), 0])),
+    :never_in(1, Set.of([Size(1), 0])),
+    :alone(2),
+    :at_most(2, 0, 10),
+    :at_least(0, 3, 30),
+  ]
+  expect parse(row_office_with("")).needs.is_empty() and parse(row_office).needs.is_empty()
+}
+
+test "a need's names have to be known, different, and at least one" {
+  field = each("only_in", "never_in")
+  start = `{"team": "Legal", "` + field + `": `
+  expect need_refusal(start + `["East", "Roof"]}`) == `needs[1] names an unknown zone, "Roof"`
+  expect need_refusal(start + `["East", "West", "East"]}`) == `needs[1] names "East" twice`
+  expect need_refusal(start + `[]}`) == "needs[1] names no zone"
+  expect need_refusal(`{"team": "Law", "alone": true}`) == `needs[1] names an unknown team, "Law"`
+  expect need_refusal(`{"between": ["Legal", "West"], "max_meters": 1}`)
+    == `needs[1] names an unknown team, "West"`
+  expect need_refusal(`{"between": ["Legal", "Legal"], "min_meters": 0}`)
+    == `needs[1] names "Legal" twice`
+}
+
+test "an entry that isn't exactly one kind of need is refused" {
+  entry = each(
+    `{}`,
+    `{"team": "Legal"}`,
+    `{"alone": true}`,
+    `{"team": "Legal", "alone": false}`,
+    `{"team": "Legal", "only_in": ["East"], "alone": false}`,
+    `{"team": "Legal", "only_in": ["East"], "never_in": ["West"]}`,
+    `{"team": "Legal", "max_meters": 5}`,
+    `{"between": ["Legal", "Sales"]}`,
+    `{"between": ["Legal", "Sales"], "alone": true}`,
+    `{"between": ["Legal", "Sales"], "max_meters": 9, "min_meters": 5}`,
+    `{"team": "Legal", "between": ["Legal", "Sales"], "max_meters": 9}`,
+  )
+  expect need_refusal(entry).starts_with(`needs[1] has to be "team" with one of `)
+}
+
+test "a need's field can't be unknown, null or out of range" {
+  start = `{"between": ["Legal", "Sales"], `
+  expect need_refusal(start + `"max_meters": 0}`) == "accepted"
+  expect need_refusal(start + `"max_meters": -1}`).contains("needs[1].max_meters")
+  expect need_refusal(start + `"min_meters": 2.5}`).contains("needs[1].min_meters")
+  expect need_refusal(start + `"max_meters": 0, "min_meters": null}`)
+    .contains("needs[1].min_meters")
+  expect need_refusal(start + `"max_meters": 0, "why": "audits"}`).ends_with("isn't allowed here")
 }

@@ -28,6 +28,20 @@ pub const row_office = `
   }
   `
 
+// The same office, with these entries as its needs.
+pub fn row_office_with(needs: Str) -> Text {
+  row_office.replace(`"contacts":`, "\"needs\": [{needs}], \"contacts\":")
+}
+
+// One need of each kind for that office. Today's layout meets just the first and the last.
+pub const five_needs = `
+  {"team": "Legal", "only_in": ["East", "West"]},
+  {"team": "Design", "never_in": ["Middle", "West"]},
+  {"team": "Support", "alone": true},
+  {"between": ["Support", "Sales"], "max_meters": 10},
+  {"between": ["Sales", "Legal"], "min_meters": 30}
+  `
+
 // Makes up an office. Its layout today may break either rule, and it may have none that doesn't.
 pub fn random_office(seed: u64, zone_count: Size, team_count: Size) -> Office {
   var rng = random.new(seed)
