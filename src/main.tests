@@ -1,7 +1,7 @@
 // These tests run the real main, and the real Python module, on a simulated machine.
 import server/scenarios { CommandResult, run_command, write_file }
 import ./old_module { Seating }
-import ./samples { row_office }
+import ./samples { row_office, row_office_with }
 
 fn with_tool(scene: fn()) { scenarios.run(main, autostart: false, scene) }
 
@@ -191,5 +191,15 @@ test "a team isn't told to move if it could as well stay" with scenarios {
     output = plan_for(office, "--max-moved 39 --steps 1 --swaps 200").stdout
     expect output.lines()[3] == "Random swaps          1,650             8  kept"
     expect output.contains("Accepted: Random swaps\nPeople moved: 8 of 39 ")
+  })
+}
+
+test "the random swaps don't know the needs, but are judged by them" with scenarios {
+  office = row_office_with(`{"team": "Support", "only_in": ["East", "West"]}`)
+  with_tool(() => {
+    output = plan_for(office, "--max-moved 6 --steps 0").stdout
+    expect output.lines()[3]
+      == "Random swaps             80             6  broken: needs Support only in East or West"
+    expect output.contains("Accepted: Today")
   })
 }

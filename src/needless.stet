@@ -25,7 +25,7 @@ spec fn could_stay(floor: Floor, max_moved: Size, layout: [Size], a: Int, b: Int
   staying = undone(office, undone(office, layout, a), b)
   has_moved(office, layout, a)
     and has_moved(office, layout, b)
-    and is_allowed(office, staying, max_moved)
+    and is_allowed(floor, staying, max_moved)
     and walking(floor, staying) <= walking(floor, layout)
 }
 
@@ -48,7 +48,7 @@ pub spec fn is_trimmed_from(
       layout[team] == proposed[team] or not has_moved(floor.office, layout, team)
     })
     and (layout == proposed
-      or (is_allowed(floor.office, layout, max_moved)
+      or (is_allowed(floor, layout, max_moved)
         and walking(floor, layout) <= walking(floor, proposed)))
 }
 

@@ -48,6 +48,11 @@ pub fn Office.seats_every_team(self, layout: [Size]) -> Bool {
   layout.size == @teams.size and layout.all(zone => zone < @zones.size)
 }
 
+// A team's zone. Unlike an index it has a value for every number, as a claim needs.
+pub spec fn zone_of(layout: [Size], team: Int) -> Size {
+  if 0 <= team < layout.size { layout[team] } else { 0 }
+}
+
 // The people that the first `count` teams have in a zone.
 pub spec fn Office.seated(self, layout: [Size], zone: Int, count: Int) -> Int {
   if count <= 0 or count > @teams.size or count > layout.size { return 0 }

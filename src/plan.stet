@@ -2,7 +2,7 @@
 // again from scratch here, and checked against the rules as the designer would word them.
 part proofs/plan
 
-import ./office { Office }
+import ./office { Need, Office, zone_of }
 import ./pair_table { PairTable }
 import ./score { Floor, Score, pair_total, share }
 
@@ -26,9 +26,32 @@ pub spec fn keeps_quiet(office: Office, layout: [Size]) -> Bool {
   }
 }
 
-pub spec fn is_allowed(office: Office, layout: [Size], max_moved: Int) -> Bool {
+pub spec fn meets(floor: Floor, layout: [Size], need: Need) -> Bool {
+  match need {
+    :only_in(team, zones) => zones.has(zone_of(layout, team))
+    :never_in(team, zones) => not zones.has(zone_of(layout, team))
+    :alone(team) => every other in 0..layout.size {
+      other == team or layout[other] != zone_of(layout, team)
+    }
+    :at_most(first, second, meters) =>
+      floor.distances.cell(zone_of(layout, first), zone_of(layout, second)) <= meters
+    :at_least(first, second, meters) =>
+      floor.distances.cell(zone_of(layout, first), zone_of(layout, second)) >= meters
+  }
+}
+
+// Says whether a layout meets the first `count` needs.
+pub spec fn meets_needs(floor: Floor, layout: [Size], count: Int) -> Bool {
+  every number in 0..min(count, floor.office.needs.size) {
+    meets(floor, layout, floor.office.needs[number])
+  }
+}
+
+pub spec fn is_allowed(floor: Floor, layout: [Size], max_moved: Int) -> Bool {
+  office = floor.office
   has_desks_for_all(office, layout)
     and keeps_quiet(office, layout)
+    and meets_needs(floor, layout, office.needs.size)
     and score.moved(office, layout, office.teams.size) <= max_moved
 }
 
@@ -40,28 +63,53 @@ pub proof fn score_tells_what_is_allowed(
   max_moved: Size,
 ) {
   require floor.office.seats_every_team(layout), floor.is_score_of(layout, score)
-  claim score.keeps_rules(max_moved) == is_allowed(floor.office, layout, max_moved)
+  claim score.keeps_rules(max_moved) == is_allowed(floor, layout, max_moved)
 
   nobody_clashes(floor, layout)
 }
 
-pub type Breach = overfull(zone: Size) | noisy(quiet: Size, loud: Size) | moves_too_many
+pub fn is_met(floor: Floor, layout: [Size], need: Need) -> Bool {
+  claim result == meets(floor, layout, need)
 
-fn first_breach(office: Office, layout: [Size], max_moved: Size) -> Breach? {
-  require office.seats_every_team(layout)
-  claim (result is none) == is_allowed(office, layout, max_moved)
+  match need {
+    :only_in(team, zones) => zones.has(layout[team])
+    :never_in(team, zones) => not zones.has(layout[team])
+    :alone(team) => not (layout[..team].has(layout[team]) or layout[team + 1..].has(layout[team]))
+    :at_most(first, second, meters) => floor.distances.at(layout[first], layout[second]) <= meters
+    :at_least(first, second, meters) => floor.distances.at(layout[first], layout[second]) >= meters
+  }
+}
+
+pub type Breach =
+  | overfull(zone: Size)
+  | noisy(quiet: Size, loud: Size)
+  | unmet(need: Size)
+  | moves_too_many
+
+fn first_breach(floor: Floor, layout: [Size], max_moved: Size) -> Breach? {
+  require floor.office.seats_every_team(layout)
+  claim (result is none) == is_allowed(floor, layout, max_moved)
 
   // The rule that it names really is broken, and those before it are kept.
   claim if result is some(breach) {
+    office = floor.office
     match breach {
       :overfull(zone) => zone < office.zones.size
         and office.seated(layout, zone, layout.size) > office.zones[zone].desks
       :noisy(quiet, loud) =>
         has_desks_for_all(office, layout) and is_disturbed(office, layout, quiet, loud)
-      :moves_too_many => has_desks_for_all(office, layout) and keeps_quiet(office, layout)
+      :unmet(number) => has_desks_for_all(office, layout)
+        and keeps_quiet(office, layout)
+        and meets_needs(floor, layout, number)
+        and number < office.needs.size
+        and not meets(floor, layout, office.needs[number])
+      :moves_too_many => has_desks_for_all(office, layout)
+        and keeps_quiet(office, layout)
+        and meets_needs(floor, layout, office.needs.size)
     }
   }
 
+  office = floor.office
   for number, zone in office.zones {
     invariant every done in 0..number {
       office.seated(layout, done, office.teams.size) <= office.zones[done].desks
@@ -83,6 +131,12 @@ fn first_breach(office: Office, layout: [Size], max_moved: Size) -> Breach? {
     }
   }
 
+  for number, need in office.needs {
+    invariant meets_needs(floor, layout, number)
+
+    if not is_met(floor, layout, need) { return :unmet(number) }
+  }
+
   if score.count_moved(office, layout) > max_moved { :moves_too_many } else { none }
 }
 
@@ -97,14 +151,14 @@ pub type Comparison {
   claim every candidate in @candidates {
     @floor.office.seats_every_team(candidate.layout)
       and @floor.is_score_of(candidate.layout, candidate.score)
-      and (candidate.breach is none) == is_allowed(@floor.office, candidate.layout, @max_moved)
+      and (candidate.breach is none) == is_allowed(@floor, candidate.layout, @max_moved)
   }
   // Leaving everyone where they are is always a candidate.
   claim @candidates.size > 0 and @candidates[0].layout == @floor.office.today()
   claim @candidates[0].score.moved == 0
 
 fn judge(floor: Floor, max_moved: Size, source: Source, take layout: List<Size>) -> Candidate {
-  breach = first_breach(floor.office, layout, max_moved)
+  breach = first_breach(floor, layout, max_moved)
   Candidate { source, score: floor.recount(layout), layout, breach }
 }
 
@@ -138,7 +192,7 @@ pub fn Comparison.accepted(self) -> Candidate? {
     @candidates.has(plan)
       and @floor.office.seats_every_team(plan.layout)
       and @floor.is_score_of(plan.layout, plan.score)
-      and is_allowed(@floor.office, plan.layout, @max_moved)
+      and is_allowed(@floor, plan.layout, @max_moved)
   }
 
   // An allowed layout is never passed over for a worse one, or for none.

@@ -1,9 +1,9 @@
 import ./office_file
-import ./samples { measured, row_floor, row_office }
+import ./samples { measured, row_floor, row_floor_with, row_office }
 
 // The teams are Sales (loud), Design, Support and Legal (quiet).
 test "each rule is checked, and a layout may meet a limit exactly" {
-  row = office_file.parse(row_office)
+  row = row_floor()
   expect first_breach(row, [0, 2, 1, 2], max_moved: 6) is none
   expect first_breach(row, [0, 2, 1, 2], max_moved: 5) == :moves_too_many
   expect first_breach(row, [0, 0, 2, 2], max_moved: 6) == :overfull(0)
@@ -52,4 +52,21 @@ test "a tie in both walking and people moved goes to the layout that's listed fi
 test "nothing is accepted if every layout breaks a rule" {
   floor = measured(office_file.parse(row_office.replace(`"desks": 6`, `"desks": 3`)))
   expect Comparison(floor, max_moved: 6).accepted() is none
+}
+
+test "the rule that's named is the first of desks, noise, the needs as listed and the limit" {
+  row = row_floor_with(`{"team": "Design", "never_in": ["West"]}, {"team": "Sales", "alone": true}`)
+  expect first_breach(row, [0, 0, 2, 2], max_moved: 0) == :overfull(0)
+  expect first_breach(row, [0, 1, 2, 0], max_moved: 0) == :noisy(3, 0)
+  expect first_breach(row, [2, 0, 1, 0], max_moved: 0) == :unmet(0)
+  expect first_breach(row, [0, 2, 1, 2], max_moved: 0) == :moves_too_many
+  expect first_breach(row_floor_with(samples.five_needs), [0, 1, 2, 2], max_moved: 0) == :unmet(1)
+}
+
+test "a walk may be exactly as long as a need says" {
+  row = row_floor()
+  today = row.office.today()
+  expect is_met(row, today, :at_most(0, 3, 30)) and not is_met(row, today, :at_most(0, 3, 29))
+  expect is_met(row, today, :at_least(0, 3, 30)) and not is_met(row, today, :at_least(0, 3, 31))
+  expect is_met(row, today, :at_most(2, 3, 0)) and is_met(row, today, :at_least(2, 3, 0))
 }

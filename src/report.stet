@@ -1,13 +1,30 @@
 // Words the comparison and the seating plan for the designer.
 import unicode
 import ./needless
-import ./office { Office, Team }
+import ./office { Need, Office, Team }
 import ./plan { Candidate, Comparison, Source }
 
 table title(source: Source) -> Str {
   :today        => "Today"
   :tabu_search  => "Tabu search"
   :random_swaps => "Random swaps"
+}
+
+fn either_of(office: Office, zones: Set<Size>) -> Text {
+  zones.map(zone => office.zones[zone].name).join(" or ")
+}
+
+fn wording(office: Office, need: Need) -> Text {
+  teams = office.teams
+  match need {
+    :only_in(team, zones) => "{teams[team].name} only in {either_of(office, zones)}"
+    :never_in(team, zones) => "{teams[team].name} never in {either_of(office, zones)}"
+    :alone(team) => "{teams[team].name} alone"
+    :at_most(first, second, meters) =>
+      "{teams[first].name} at most {meters.with_commas()} m from {teams[second].name}"
+    :at_least(first, second, meters) =>
+      "{teams[first].name} at least {meters.with_commas()} m from {teams[second].name}"
+  }
 }
 
 fn verdict(office: Office, candidate: Candidate) -> Text {
@@ -20,6 +37,7 @@ fn verdict(office: Office, candidate: Candidate) -> Text {
     }
     :noisy(quiet, loud) =>
       "broken: {office.teams[quiet].name} (quiet) borders {office.teams[loud].name} (loud)"
+    :unmet(number) => "broken: needs {wording(office, office.needs[number])}"
     :moves_too_many => "broken: too many people move"
   }
 }
@@ -96,7 +114,7 @@ fn zone_rows(office: Office, layout: [Size], number: Size) -> List<List<Text>> {
 
 pub fn seating_plan(comparison: Comparison, accepted: Candidate) -> Text {
   // No caller can present a plan that breaks a rule, has wrong figures or moves a team for nothing.
-  proved require plan.is_allowed(comparison.floor.office, accepted.layout, comparison.max_moved)
+  proved require plan.is_allowed(comparison.floor, accepted.layout, comparison.max_moved)
   proved require comparison.floor.is_score_of(accepted.layout, accepted.score)
   proved require needless.has_none(comparison.floor, comparison.max_moved, accepted.layout)
   claim before zone_rows(listed, layout, _) {

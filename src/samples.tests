@@ -78,3 +78,5 @@ pub fn random_office(seed: u64, zone_count: Size, team_count: Size) -> Office {
 pub fn measured(office: Office) -> Floor { Floor(office, old_module.distances(office)) }
 
 pub fn row_floor() -> Floor { measured(office_file.parse(row_office)) }
+
+pub fn row_floor_with(needs: Str) -> Floor { measured(office_file.parse(row_office_with(needs))) }

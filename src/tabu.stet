@@ -53,7 +53,7 @@ type Search {
   claim if @best is some(record) {
     @tally.floor.office.seats_every_team(record.layout)
       and @tally.floor.is_score_of(record.layout, record.score)
-      and is_allowed(@tally.floor.office, record.layout, @max_moved)
+      and is_allowed(@tally.floor, record.layout, @max_moved)
   }
   claim every method { @follows(old self) }
 
@@ -217,8 +217,8 @@ pub spec fn is_as_good(floor: Floor, max_moved: Size, layout: [Size], other: [Si
     - pair_total(office.trips, floor.distances, other, other.size)
   extra_moved =
     scoring.moved(office, layout, layout.size) - scoring.moved(office, other, other.size)
-  if is_allowed(office, other, max_moved) {
-    is_allowed(office, layout, max_moved)
+  if is_allowed(floor, other, max_moved) {
+    is_allowed(floor, layout, max_moved)
       and (extra_walking < 0 or (extra_walking == 0 and extra_moved <= 0))
   }
 }

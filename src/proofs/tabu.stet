@@ -2,7 +2,7 @@ part of tabu
 
 // The best layout so far is as good as this one.
 spec fn Search.has_matched(self, layout: [Size]) -> Bool {
-  if is_allowed(@tally.floor.office, layout, @max_moved) {
+  if is_allowed(@tally.floor, layout, @max_moved) {
     @best is some(record) and is_as_good(@tally.floor, @max_moved, record.layout, layout)
   }
 }
@@ -40,9 +40,7 @@ spec fn Search.is_scored(self, change: Change, score: Score) -> Bool {
 spec fn Search.is_sound(self, chosen: Choice?) -> Bool {
   if chosen is some(choice) {
     @is_scored(choice.change, choice.score)
-      and if choice.is_record {
-        is_allowed(@tally.floor.office, @after(choice.change), @max_moved)
-      }
+      and if choice.is_record { is_allowed(@tally.floor, @after(choice.change), @max_moved) }
   }
 }
 
