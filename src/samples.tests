@@ -1,6 +1,6 @@
 // Offices that several modules' tests share.
 import random
-import ./office { Noise, Office, Team, Walkway, Zone }
+import ./office { Need, Noise, Office, Team, Walkway, Zone }
 import ./office_file
 import ./old_module
 import ./pair_table { PairTable }
@@ -73,6 +73,26 @@ pub fn random_office(seed: u64, zone_count: Size, team_count: Size) -> Office {
   }
 
   Office { zones, teams, walkways, borders, trips }
+}
+
+// Gives an office of at least two teams some made-up needs, which may contradict each other.
+pub fn with_random_needs(office: Office, seed: u64, count: Size) -> Office {
+  var rng = random.new(~seed), needs = List<Need>()
+  for _ in 0..count {
+    team: Size = rng.below(office.teams.size)
+    other: Size = (team + 1 + rng.below(office.teams.size - 1)) % office.teams.size
+    zones = Set.of([Size(rng.below(office.zones.size)), Size(rng.below(office.zones.size))])
+    meters = max(rng.between(-10, 30), 0)
+    needs.push(match rng.below(5) {
+      0 => :only_in(team, zones)
+      1 => :never_in(team, zones)
+      2 => :alone(team)
+      3 => :at_most(team, other, meters)
+      else => :at_least(team, other, meters)
+    })
+  }
+
+  Office { ..office, needs }
 }
 
 pub fn measured(office: Office) -> Floor { Floor(office, old_module.distances(office)) }

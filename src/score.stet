@@ -1,5 +1,5 @@
 // What a layout's score means, and how to count it from scratch.
-import ./office { Noise, Office }
+import ./office { Need, Noise, Office, zone_of }
 import ./pair_table { PairTable }
 import ./walks
 
@@ -7,11 +7,12 @@ pub data Score {
   walking: Int,   // meters a week
   clashes: Int,   // pairs of a quiet and a loud team that border
   deskless: Int,  // people beyond their zones' desks
+  unmet: Int,     // how far the layout falls short of the needs
   moved: Int,     // people who aren't where they sit today
 }
 
 pub fn Score.keeps_rules(self, max_moved: Size) -> Bool {
-  @clashes == 0 and @deskless == 0 and @moved <= max_moved
+  @clashes == 0 and @deskless == 0 and @unmet == 0 and @moved <= max_moved
 }
 
 // Less walking is better, and a tie goes to the layout that moves fewer people.
@@ -107,6 +108,40 @@ pub spec fn moved(office: Office, layout: [Size], count: Int) -> Int {
   moved(office, layout, count - 1) + if layout[count - 1] == team.today { 0 } else { team.people }
 }
 
+// How many of the first `count` teams sit in a zone, not counting `team`.
+pub spec fn company(layout: [Size], team: Int, zone: Int, count: Int) -> Int {
+  if count <= 0 or count > layout.size { return 0 }
+  last = count - 1
+  company(layout, team, zone, last) + if last != team and layout[last] == zone { 1 } else { 0 }
+}
+
+// Is 1 if a walk is too long or too short for a need, and otherwise 0.
+pub spec fn walk_shortfall(need: Need, walk: Int) -> Int {
+  match need {
+    :at_most(_, _, meters) if walk > meters => 1
+    :at_least(_, _, meters) if walk < meters => 1
+    else => 0
+  }
+}
+
+// A need that isn't met counts 1. But a team that should be alone counts each team in its zone, so
+// that the search sees each one that leaves as progress.
+pub spec fn shortfall(floor: Floor, layout: [Size], need: Need) -> Int {
+  match need {
+    :only_in(team, zones) => if zones.has(zone_of(layout, team)) { 0 } else { 1 }
+    :never_in(team, zones) => if zones.has(zone_of(layout, team)) { 1 } else { 0 }
+    :alone(team) => company(layout, team, zone_of(layout, team), layout.size)
+    :at_most(first, second, _) | :at_least(first, second, _) =>
+      walk_shortfall(need, floor.distances.cell(zone_of(layout, first), zone_of(layout, second)))
+  }
+}
+
+// The shortfall of the first `count` needs.
+pub spec fn unmet(floor: Floor, layout: [Size], count: Int) -> Int {
+  if count <= 0 or count > floor.office.needs.size { return 0 }
+  unmet(floor, layout, count - 1) + shortfall(floor, layout, floor.office.needs[count - 1])
+}
+
 // The layout once two teams have traded zones.
 pub spec fn swapped(layout: [Size], a: Int, b: Int) -> [Size] {
   if min(a, b) < 0 or max(a, b) >= layout.size { return layout }
@@ -117,6 +152,7 @@ pub spec fn Floor.is_score_of(self, layout: [Size], score: Score) -> Bool {
   score.walking == pair_total(@office.trips, @distances, layout, layout.size)
     and score.clashes == pair_total(@opposed, @office.borders, layout, layout.size)
     and score.deskless == deskless(@office, layout, @office.zones.size)
+    and score.unmet == unmet(self, layout, @office.needs.size)
     and score.moved == moved(@office, layout, layout.size)
 }
 
@@ -158,6 +194,43 @@ pub fn count_moved(office: Office, layout: [Size]) -> Int {
   people
 }
 
+pub fn Floor.is_wrong_walk(self, need: Need, from: Size, to: Size) -> Bool {
+  claim Int(result) == walk_shortfall(need, @distances.cell(from, to))
+
+  match need {
+    :at_most(_, _, meters) => @distances.at(from, to) > meters
+    :at_least(_, _, meters) => @distances.at(from, to) < meters
+    :only_in(_, _) | :never_in(_, _) | :alone(_) => false
+  }
+}
+
+pub fn count_shortfall(floor: Floor, layout: [Size], need: Need) -> Int {
+  claim result == shortfall(floor, layout, need)
+
+  match need {
+    :only_in(team, zones) => Int(not zones.has(layout[team]))
+    :never_in(team, zones) => Int(zones.has(layout[team]))
+    :alone(team) => {
+      var others = 0
+      for other, zone in layout {
+        if other != team and zone == layout[team] { others += 1 }
+      }
+
+      others
+    }
+    :at_most(first, second, _) | :at_least(first, second, _) =>
+      Int(floor.is_wrong_walk(need, layout[first], layout[second]))
+  }
+}
+
+fn count_unmet(floor: Floor, layout: [Size]) -> Int {
+  claim result == unmet(floor, layout, floor.office.needs.size)
+
+  var total = 0
+  for need in floor.office.needs { total += count_shortfall(floor, layout, need) }
+  total
+}
+
 pub fn Floor.recount(self, layout: [Size]) -> Score {
   require @office.seats_every_team(layout)
   claim @is_score_of(layout, result)
@@ -166,6 +239,7 @@ pub fn Floor.recount(self, layout: [Size]) -> Score {
     walking: count_pairs(@office.trips, @distances, layout),
     clashes: count_pairs(@opposed, @office.borders, layout),
     deskless: count_deskless(@office, layout),
+    unmet: count_unmet(self, layout),
     moved: count_moved(@office, layout),
   }
 }

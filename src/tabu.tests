@@ -92,5 +92,5 @@ test "of two changes that save as much walking, the one that moves fewer people 
     .replace(`"trips": 1`, `"trips": 0`)
   floor = measured(office_file.parse(roomy))
   expect found(floor, max_moved: 4, steps: 1)
-    == Score { walking: 0, clashes: 0, deskless: 0, moved: 3 }
+    == Score { walking: 0, clashes: 0, deskless: 0, unmet: 0, moved: 3 }
 }

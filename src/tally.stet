@@ -2,6 +2,7 @@
 part proofs/tally
 
 import ./office { Office }
+import ./running_needs { RunningNeeds }
 import ./running_total { RunningTotal }
 import ./score { Floor, Score, swapped }
 
@@ -10,6 +11,7 @@ pub type Tally {
   pub readonly layout: List<Size>,
   walking: RunningTotal,
   clashes: RunningTotal,
+  needs: RunningNeeds,
   seated: List<Int>,  // the people in each zone
   deskless: Int,
   moved: Int,
@@ -17,6 +19,7 @@ pub type Tally {
   claim @floor.office.seats_every_team(@layout)
   claim @walking.is_current(@floor.office.trips, @floor.distances, @layout)
   claim @clashes.is_current(@floor.opposed, @floor.office.borders, @layout)
+  claim @needs.is_current(@floor, @layout)
   claim every zone, people in @seated {
     people == @floor.office.seated(@layout, zone, @layout.size)
   }
@@ -33,6 +36,7 @@ pub fn Tally.new(floor: Floor) -> Tally {
     floor,
     walking: RunningTotal(office.trips, floor.distances, layout),
     clashes: RunningTotal(floor.opposed, office.borders, layout),
+    needs: RunningNeeds(floor, layout),
     seated: List.filled_by(office.zones.size, zone => office.people_in(layout, zone)),
     deskless: score.count_deskless(office, layout),
     moved: score.count_moved(office, layout),
@@ -45,7 +49,13 @@ pub fn Tally.score(self) -> Score {
   claim @floor.is_score_of(@layout, result)
   claim if @floor.recount(@layout) returns recounted { result == recounted }
 
-  Score { walking: @walking.total, clashes: @clashes.total, deskless: @deskless, moved: @moved }
+  Score {
+    walking: @walking.total,
+    clashes: @clashes.total,
+    deskless: @deskless,
+    unmet: @needs.total,
+    moved: @moved,
+  }
 }
 
 // How many more people lack a desk once a zone gains `gain`, which may be negative.
@@ -79,6 +89,7 @@ pub fn Tally.score_after_move(self, team: Size, to: Size) -> Score {
     walking: @walking.total + @walking.change_by_move(@layout, team, to),
     clashes: @clashes.total + @clashes.change_by_move(@layout, team, to),
     deskless: @deskless + @deskless_change(@layout[team], -people) + @deskless_change(to, people),
+    unmet: @needs.after_move(@floor, @layout, team, to),
     moved: @moved + @moved_change(team, to),
   }
 }
@@ -96,6 +107,7 @@ pub fn Tally.score_after_swap(self, a: Size, b: Size) -> Score {
     clashes: @clashes.total
       + @clashes.change_by_swap(@floor.opposed, office.borders, @layout, a, b),
     deskless: @deskless + @deskless_change(@layout[a], gain) + @deskless_change(@layout[b], -gain),
+    unmet: @needs.after_swap(@floor, @layout, a, b),
     moved: @moved + @moved_change(a, @layout[b]) + @moved_change(b, @layout[a]),
   }
 }
@@ -113,6 +125,7 @@ pub fn Tally.move(edit self, team: Size, to: Size) {
 
   @walking.record_move(office.trips, @floor.distances, @layout, team, to)
   @clashes.record_move(@floor.opposed, office.borders, @layout, team, to)
+  @needs.record_move(@floor, @layout, team, to)
   @seated[left] -= office.teams[team].people
   @seated[to] += office.teams[team].people
   @deskless = after.deskless
