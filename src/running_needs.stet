@@ -58,7 +58,8 @@ pub spec fn RunningNeeds.is_current(self, floor: Floor, layout: [Size]) -> Bool 
 
 // Starts with no need counted.
 pub fn RunningNeeds.empty(floor: Floor) -> RunningNeeds {
-  teams = floor.office.teams.size
+  // An office without needs gets no tables, which spares the search's innermost loop the lookups.
+  teams = if floor.office.needs.is_empty() { 0 } else { floor.office.teams.size }
   RunningNeeds {
     total: 0,
     shares: List.filled(teams, List.filled(floor.office.zones.size, 0)),
@@ -110,16 +111,15 @@ pub fn RunningNeeds.add(edit self, floor: Floor, layout: [Size], need: Need, tim
   }
 }
 
-pub fn RunningNeeds.after_move(self, floor: Floor, layout: [Size], team: Size, to: Size) -> Int {
-  // This spares an office without needs the lookups, in the search's innermost loop.
-  if floor.office.needs.is_empty() { return 0 }
+pub fn RunningNeeds.after_move(self, layout: [Size], team: Size, to: Size) -> Int {
+  if @shares.is_empty() { return @total }
   @total + @shares[team][to] - @shares[team][layout[team]]
 }
 
-pub fn RunningNeeds.after_swap(self, floor: Floor, layout: [Size], a: Size, b: Size) -> Int {
-  if floor.office.needs.is_empty() { return 0 }
-  @after_move(floor, layout, a, layout[b])
-    + @after_move(floor, layout, b, layout[a])
+pub fn RunningNeeds.after_swap(self, layout: [Size], a: Size, b: Size) -> Int {
+  if @shares.is_empty() { return @total }
+  @after_move(layout, a, layout[b])
+    + @after_move(layout, b, layout[a])
     - @total
     + @corrections[a][b]
 }

@@ -7,14 +7,21 @@ part proofs/tabu
 
 import random
 import ./plan { is_allowed }
+import ./running_needs { RunningNeeds }
 import ./score as scoring { Floor, Score, pair_total, swapped }
 import ./tally { Tally }
 
 // By then a broken rule's price has long outweighed any walking, so waiting more seldom helps.
 const max_steps_astray = 200
 
-// What breaking each rule costs, in meters a week for each clash or person.
-data Prices { clash: F64, deskless: F64, over_limit: F64 }
+// What breaking each rule costs, in meters a week for each clash, person or need.
+data Prices {
+  clash: F64,
+  deskless: F64,
+  over_limit: F64,
+  unmet: F64,
+  weights: List<Int>,  // how many times each need pays that price
+}
 
 // A price rises while its rule is broken and falls while it's kept, which holds the search near the
 // edge of what's allowed. The bounds only keep it from reaching zero or infinity.
@@ -29,6 +36,34 @@ fn Prices.adjust(edit self, score: Score, max_moved: Size, edit rng: random.Rng)
   @over_limit = adjusted(@over_limit, score.moved > max_moved, edit rng)
 }
 
+// A need gains weight while it's unmet, until meeting it is worth breaking several others, which
+// are then mended in turn. With one price for all, a team could never leave those it's tied to.
+fn Prices.adjust_needs(edit self, tally: Tally, edit rng: random.Rng) {
+  // Drawing a number would change the plan that a seed gives for an office without needs.
+  if @weights.is_empty() { return }
+
+  is_broken = tally.score().unmet > 0
+  @unmet = adjusted(@unmet, is_broken, edit rng)
+  for number, edit weight in @weights {
+    if not is_broken {
+      weight = max(weight - 1, 1)
+    } else if not plan.is_met(tally.floor, tally.layout, tally.floor.office.needs[number]) {
+      weight += 1
+    }
+  }
+}
+
+// Counts each need as many times as its weight.
+fn Prices.weigh(self, tally: Tally) -> RunningNeeds {
+  var weighted = RunningNeeds.empty(tally.floor)
+  for number, need in tally.floor.office.needs {
+    weighted.add(tally.floor, tally.layout, need, @weights[number])
+  }
+
+  weighted
+}
+
+// This leaves out the needs, since a score doesn't say which of them are unmet.
 fn Prices.cost(self, score: Score, max_moved: Size) -> F64 {
   F64(score.walking)
     + @clash * F64(score.clashes)
@@ -68,7 +103,13 @@ fn Search.new(floor: Floor, max_moved: Size, seed: u64) -> Search {
     tally,
     max_moved,
     rng: random.new(seed),
-    prices: Prices { clash: price, deskless: price, over_limit: price },
+    prices: Prices {
+      clash: price,
+      deskless: price,
+      over_limit: price,
+      unmet: price,
+      weights: List.filled(office.needs.size, 1),
+    },
     tabu_until: List.filled(office.teams.size, List.filled(office.zones.size, 0)),
   }
 
@@ -99,7 +140,13 @@ fn Search.is_tabu(self, team: Size, zone: Size) -> Bool { @steps_taken < @tabu_u
 
 // A change that sets a record comes before all others, even if it's tabu. Records are ranked by
 // their scores, since a cost is rounded, and leaves out the people moved within the limit.
-fn Search.consider(self, edit chosen: Choice?, change: Change, score: Score, is_tabu: Bool) {
+fn Search.consider(
+  self,
+  edit chosen: Choice?,
+  change: Change,
+  score: Score,
+  cost_of: fn(Change, Score) -> F64,
+) {
   proved require @is_scored(change, score), @is_sound(chosen)
   claim @is_sound(chosen) and @will_match(chosen, @after(change))
   claim every layout: List<Size> {
@@ -108,9 +155,7 @@ fn Search.consider(self, edit chosen: Choice?, change: Change, score: Score, is_
 
   proof plan.score_tells_what_is_allowed(@tally.floor, @after(change), score, @max_moved)
   is_record = @is_record(score)
-  if is_tabu and not is_record { return }
-
-  cost = @prices.cost(score, @max_moved)
+  cost = cost_of(change, score)
   if chosen is some(rival) {
     wins = if rival.is_record {
       is_record and is_better(score, rival.score)
@@ -121,11 +166,16 @@ fn Search.consider(self, edit chosen: Choice?, change: Change, score: Score, is_
     if not wins { return }
   }
 
-  chosen = Choice { change, score, is_record, cost }
+  // This is looked up last, since few changes get so far.
+  is_tabu = match change {
+    :move(team, to) => @is_tabu(team, to)
+    :swap(a, b) => @is_tabu(a, @tally.layout[b]) or @is_tabu(b, @tally.layout[a])
+  }
+
+  if is_record or not is_tabu { chosen = Choice { change, score, is_record, cost } }
 }
 
-// Returns none if every change is tabu.
-fn Search.choose(self) -> Choice? {
+fn Search.choose_by(self, cost_of: fn(Change, Score) -> F64) -> Choice? {
   proved require @has_matched(@tally.layout)
   claim @is_sound(result) and @has_tried_teams(result, @tally.layout.size)
 
@@ -137,7 +187,7 @@ fn Search.choose(self) -> Choice? {
       invariant @has_tried_moves(chosen, a, there)
 
       if there == here { continue }
-      @consider(edit chosen, :move(a, there), @tally.score_after_move(a, there), @is_tabu(a, there))
+      @consider(edit chosen, :move(a, there), @tally.score_after_move(a, there), cost_of)
     }
 
     for b, there in @tally.layout[..a] {
@@ -146,12 +196,32 @@ fn Search.choose(self) -> Choice? {
       invariant @has_tried_swaps(chosen, a, b)
 
       if there == here { continue }
-      is_tabu = @is_tabu(a, there) or @is_tabu(b, here)
-      @consider(edit chosen, :swap(a, b), @tally.score_after_swap(a, b), is_tabu)
+      @consider(edit chosen, :swap(a, b), @tally.score_after_swap(a, b), cost_of)
     }
   }
 
   chosen
+}
+
+// Returns none if every change is tabu.
+fn Search.choose(self) -> Choice? {
+  proved require @has_matched(@tally.layout)
+  claim @is_sound(result) and @has_tried_teams(result, @tally.layout.size)
+
+  // Nearly all the time goes here, so an office without needs gets a loop that doesn't price them.
+  if @tally.floor.office.needs.is_empty() {
+    return @choose_by((_, score) => @prices.cost(score, @max_moved))
+  }
+
+  weighted = @prices.weigh(@tally)
+  @choose_by((change, score) => {
+    unmet = match change {
+      :move(team, to) => weighted.after_move(@tally.layout, team, to)
+      :swap(a, b) => weighted.after_swap(@tally.layout, a, b)
+    }
+
+    @prices.cost(score, @max_moved) + @prices.unmet * F64(unmet)
+  })
 }
 
 fn Search.move(edit self, team: Size, to: Size) {
@@ -204,6 +274,7 @@ fn Search.step(edit self) {
   // The rest of the step can't make the best layout worse, so the claim is settled here.
   prove @has_matched_around(old @tally.layout)
   @prices.adjust(@tally.score(), @max_moved, edit @rng)
+  @prices.adjust_needs(@tally, edit @rng)
   @steps_taken += 1
   @steps_astray = if @tally.score().keeps_rules(@max_moved) { 0 } else { @steps_astray + 1 }
   if @steps_astray == @patience() { @go_back() }

@@ -1,5 +1,7 @@
+import ./office { Office, Team }
 import ./office_file
-import ./samples { measured, random_office, row_floor, row_office }
+import ./pair_table { PairTable }
+import ./samples { measured, random_office, row_floor, row_office, with_random_needs }
 
 // Tries every layout, and returns the least walking that keeps the rules, with the fewest moved.
 fn optimum(floor: Floor, max_moved: Size) -> Score? {
@@ -27,7 +29,8 @@ test "finds the very best layout of each small office that has any" {
 }
 
 test "the running score equals a recount at every step" (seed: u64, max_moved: u8) {
-  floor = measured(random_office(seed, zone_count: 4, team_count: 8))
+  sample = random_office(seed, zone_count: 4, team_count: 8)
+  floor = measured(with_random_needs(sample, seed, count: each(0, 8)))
   var state = Search(floor, max_moved, seed)
   for _ in 0..20 {
     state.step()
@@ -93,4 +96,36 @@ test "of two changes that save as much walking, the one that moves fewer people 
   floor = measured(office_file.parse(roomy))
   expect found(floor, max_moved: 4, steps: 1)
     == Score { walking: 0, clashes: 0, deskless: 0, unmet: 0, moved: 3 }
+}
+
+test "finds the very best layout of each small office with needs that has any" {
+  seed = each(0..100)
+  var sample = random_office(u64(seed), zone_count: 4, team_count: 6)
+  for edit zone in sample.zones { zone.desks += 6 }
+  floor = measured(with_random_needs(sample, u64(seed), count: 1 + seed % 4))
+  max_moved = Size(5 + seed % 25)
+  expect found(floor, max_moved, steps: 500) == optimum(floor, max_moved)
+}
+
+// The row office with plenty of desks, and five more teams in the middle, numbered from 4. Each two
+// of them have to share a zone, and make this many trips.
+fn tied_office(trips: Size) -> Office {
+  row = office_file.parse(row_office.replace(`"desks": `, `"desks": 2`))
+  tied = List.filled_by(5, at => Team { name: "Tied {at}", people: 2, noise: :normal, today: 1 })
+  var sample = Office { ..row, teams: row.teams + tied, trips: PairTable(9) }
+  for a in 4..9 {
+    for b in 4..a {
+      sample.needs.push(:at_most(a, b, 0))
+      sample.trips.set(a, b, trips)
+    }
+  }
+
+  sample
+}
+
+test "a team that has to move takes along those that are tied to it" {
+  var sample = tied_office(trips: 50)
+  sample.needs.push(:only_in(6, Set.of([Size(2)])))
+  expect found(measured(sample), max_moved: 10, steps: 500)
+    == Score { walking: 0, clashes: 0, deskless: 0, unmet: 0, moved: 10 }
 }
