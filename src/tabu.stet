@@ -71,8 +71,19 @@ fn Prices.cost(self, score: Score, max_moved: Size) -> F64 {
     + @over_limit * F64(max(score.moved - max_moved, 0))
 }
 
+// The cost of a layout as it stands, needs included.
+fn Prices.whole_cost(self, tally: Tally, max_moved: Size) -> F64 {
+  var unmet = 0
+  for number, need in tally.floor.office.needs {
+    unmet += @weights[number] * scoring.count_shortfall(tally.floor, tally.layout, need)
+  }
+
+  @cost(tally.score(), max_moved) + @unmet * F64(unmet)
+}
+
 type Change = move(team: Size, to: Size) | swap(a: Size, b: Size)
 data Choice { change: Change, score: Score, is_record: Bool, cost: F64 }
+data Tie { first: Size, second: Size }  // two teams that have to sit near each other
 data Record { layout: List<Size>, score: Score }
 
 type Search {
@@ -83,6 +94,8 @@ type Search {
   steps_taken: Int = 0,
   steps_astray: Int = 0,        // since the layout last kept the rules
   tabu_until: List<List<Int>>,  // by team and zone, the step at which the team may go back there
+  ties: List<Tie>,
+  next_gathering: Int = 0,  // the step at which some tied teams next try moving together
   best: Record? = none,
 }
   claim if @best is some(record) {
@@ -111,6 +124,9 @@ fn Search.new(floor: Floor, max_moved: Size, seed: u64) -> Search {
       weights: List.filled(office.needs.size, 1),
     },
     tabu_until: List.filled(office.teams.size, List.filled(office.zones.size, 0)),
+    ties: office.needs.filter_map(need => {
+      if need is :at_most(first, second, _) { Tie { first, second } } else { none }
+    }),
   }
 
   search.remember()
@@ -233,6 +249,51 @@ fn Search.move(edit self, team: Size, to: Size) {
   @tally.move(team, to)
 }
 
+// Returns a tie's two teams, and those in their zones that are tied to them, directly or not.
+fn Search.group_of(self, tie: Tie) -> Set<Size> {
+  var group = Set.of([tie.first, tie.second])
+  loop {
+    known = group.size
+    for Tie { first, second } in @ties {
+      if @tally.layout[first] == @tally.layout[second] and (group.has(first) or group.has(second)) {
+        group.extend([first, second])
+      }
+    }
+
+    if group.size == known { return group }
+  }
+}
+
+// A team that leaves those it's tied to often turns back before they follow. So this tries one
+// group of them in each zone, and moves it to the cheapest, if that's cheaper than staying.
+fn Search.gather(edit self) {
+  claim @has_matched(@tally.layout)
+
+  group = @group_of(@ties[@rng.below(@ties.size)]).keys()
+  origins = group.map(team => @tally.layout[team])
+  zone_count = @tally.floor.office.zones.size
+  var least = @prices.whole_cost(@tally, @max_moved), cheapest: Size? = none
+  for zone in 0..zone_count {
+    for team in group { @tally.move(team, zone) }
+    @remember()
+    cost = @prices.whole_cost(@tally, @max_moved)
+    if cost < least and not group.any(team => @is_tabu(team, zone)) {
+      least = cost
+      cheapest = zone
+    }
+  }
+
+  for at, team in group {
+    @tally.move(team, origins[at])
+    if cheapest is some(zone) and zone != origins[at] { @move(team, zone) }
+  }
+
+  @remember()
+
+  // Making a move is far slower than pricing one, so the more were made, the longer the wait.
+  @next_gathering = @steps_taken + 5 + group.size * zone_count / 10
+}
+
 // How many steps in a row may break the rules. Mending today's layout may take a step for each
 // team, and as many again to make them fit, so the search waits longer until it has first kept
 // them.
@@ -273,6 +334,7 @@ fn Search.step(edit self) {
 
   // The rest of the step can't make the best layout worse, so the claim is settled here.
   prove @has_matched_around(old @tally.layout)
+  if not @ties.is_empty() and @steps_taken >= @next_gathering { @gather() }
   @prices.adjust(@tally.score(), @max_moved, edit @rng)
   @prices.adjust_needs(@tally, edit @rng)
   @steps_taken += 1
