@@ -72,7 +72,9 @@ fn run(options: Options) {
 
   claim if succeeds {
     any report.scores(_) returned scores {
-      any report.seating_plan(_, _) returned plan { io.printed() == "{scores}\n{plan}" }
+      any report.seating_plan(_, _) returned plan {
+        any report.needs(_) returned needs { io.printed() == "{scores}\n{plan}{needs}" }
+      }
     }
   }
 
@@ -89,8 +91,13 @@ fn run(options: Options) {
   comparison = compare(floor, options)
   io.write_stdout(report.scores(comparison))
 
-  accepted = comparison.accepted() else fail NoPlan {}
-  io.write_stdout("\n{report.seating_plan(comparison, accepted)}")
+  needs = report.needs(comparison)
+  accepted = comparison.accepted() else {
+    io.write_stdout(needs)
+    fail NoPlan {}
+  }
+
+  io.write_stdout("\n{report.seating_plan(comparison, accepted)}{needs}")
 }
 
 fn stop(exit_code: u8, message: Str) -> u8 {

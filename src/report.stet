@@ -3,6 +3,7 @@ import unicode
 import ./needless
 import ./office { Need, Office, Team }
 import ./plan { Candidate, Comparison, Source }
+import ./score { Floor }
 
 table title(source: Source) -> Str {
   :today        => "Today"
@@ -132,4 +133,37 @@ pub fn seating_plan(comparison: Comparison, accepted: Candidate) -> Text {
 
     {unicode.format_table(rows, [:left, :right, :left, :right])}
     """
+}
+
+// Says what a layout does about a need.
+fn outcome(floor: Floor, layout: [Size], need: Need) -> Text {
+  is_met = plan.is_met(floor, layout, need)
+  fact: Text = match need {
+    :only_in(team, _) | :never_in(team, _) => floor.office.zones[layout[team]].name
+    :alone(_) => if is_met { "alone" } else { "shared" }
+    :at_most(first, second, _) | :at_least(first, second, _) =>
+      "{floor.distances.at(layout[first], layout[second]).with_commas()} m"
+  }
+
+  if is_met { fact } else { "{fact} (broken)" }
+}
+
+// Returns a blank line and the table of needs, or nothing if the office has none.
+pub fn needs(comparison: Comparison) -> Text {
+  floor = comparison.floor
+  if floor.office.needs.is_empty() { return "" }
+
+  var header: List<Text> = ["Need", "Today"]
+  var layouts: List<List<Size>> = [comparison.today().layout]
+  if comparison.accepted() is some(accepted) {
+    header.push("Plan")
+    layouts.push(accepted.layout)
+  }
+
+  var rows: List<List<Text>> = [header]
+  for need in floor.office.needs {
+    rows.push([wording(floor.office, need)] + layouts.map(layout => outcome(floor, layout, need)))
+  }
+
+  "\n{unicode.format_table(rows, [])}"
 }
