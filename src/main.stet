@@ -5,6 +5,7 @@ import cli
 import io
 import system
 import ./needless
+import ./obstacle
 import ./office_file
 import ./old_module
 import ./plan { Comparison }
@@ -23,7 +24,7 @@ data Options {
 
 Options is cli.Cli { office as "OFFICE", max_moved as "--max-moved PEOPLE" }
 
-type NoPlan {}
+type NoPlan { reason: Text? }
 
 fn compare(floor: Floor, options: Options) -> Comparison {
   claim if succeeds {
@@ -85,6 +86,14 @@ fn run(options: Options) {
     }
   }
 
+  // It only gives a reason if no layout of the designer's office could keep them.
+  claim if fails NoPlan(e) and e.reason is not none {
+    any compare(floor, _) returned _ {
+      obstacle.is_hopeless(floor, options.max_moved)
+        and any office_file.parse(_) returned office { identical(office, floor.office) }
+    }
+  }
+
   office = office_file.parse(io.read(options.office.path()))
   distances = old_module.distances(office)
   floor = Floor(office, distances)
@@ -94,7 +103,7 @@ fn run(options: Options) {
   needs = report.needs(comparison)
   accepted = comparison.accepted() else {
     io.write_stdout(needs)
-    fail NoPlan {}
+    fail NoPlan { reason: report.reason_for_no_plan(floor, options.max_moved) }
   }
 
   io.write_stdout("\n{report.seating_plan(comparison, accepted)}{needs}")
@@ -108,9 +117,10 @@ fn main() -> u8 {
   options = cli.read<Options>("neighbors") catch e { return cli.report(e) }
   run(options) catch failure {
     return match failure {
-      NoPlan(_) => {
+      NoPlan(e) => {
         limit = options.max_moved.with_noun("person", "people")
-        stop(1, "found no plan that keeps the rules and moves at most {limit}")
+        ending: Text = if e.reason is some(reason) { "; {reason}" } else { "" }
+        stop(1, "found no plan that keeps the rules and moves at most {limit}{ending}")
       }
       io.Error(e) => stop(2, "{e}")
       office_file.InvalidOffice(e) => stop(2, e.message)

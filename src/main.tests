@@ -437,7 +437,8 @@ test "there's no plan if the needs move more people than allowed" with scenarios
     Legal never in North  North (broken)
 
     """
-  stderr = "neighbors: found no plan that keeps the rules and moves at most 6 people\n"
+  stderr = "neighbors: found no plan that keeps the rules and moves at most 6 people; "
+    + "the needs move at least 7\n"
   with_tool(() => {
     expect plan_for(wing([10, 6, 6, 6], lists), "--max-moved 6 --swaps 0 --steps 0")
       == CommandResult { exit_code: 1, stdout, stderr }
@@ -460,7 +461,8 @@ test "there's no plan if no zone that a team may use seats it" with scenarios {
     Lab only in South or Annex  North (broken)
 
     """
-  stderr = "neighbors: found no plan that keeps the rules and moves at most 5 people\n"
+  stderr = "neighbors: found no plan that keeps the rules and moves at most 5 people; "
+    + "no zone that Lab may use seats 9\n"
   with_tool(() => {
     expect plan_for(wing([10, 6, 6, 6], lists), "--max-moved 5 --swaps 0 --steps 0")
       == CommandResult { exit_code: 1, stdout, stderr }
@@ -477,5 +479,42 @@ test "a need that names an unknown zone exits with 2" with scenarios {
   with_tool(() => {
     expect plan_for(wing([10, 6, 6, 6], lists), "--max-moved 4 --swaps 0")
       == CommandResult { exit_code: 2, stderr }
+  })
+}
+
+test "the needs' numbers and the reasons' have thousands commas" with scenarios {
+  lists = `
+    "teams": [
+      {"name": "Lab", "people": 1200, "zone": "North"}, {"name": "Legal", "people": 3, "zone": "Annex"}
+    ],
+    "contacts": [],
+    "needs": [
+      {"team": "Lab", "never_in": ["North"]},
+      {"between": ["Lab", "Legal"], "max_meters": 1000},
+      {"between": ["Legal", "Lab"], "min_meters": 2000}
+    ]
+    `
+  (desks, reason) = each(
+    (1199, "; no zone that Lab may use seats 1,200\n"),
+    (1200, "; the needs move at least 1,200\n"),
+  )
+  office = wing([1200, desks, 0, 3], lists).replace(`"meters": 20}`, `"meters": 2000}`)
+  with_tool(() => {
+    outcome = plan_for(office, "--max-moved 9 --steps 10 --swaps 0")
+    expect outcome.stderr.ends_with(reason)
+    expect outcome.stdout.lines()[7..] == [
+      "Lab at most 1,000 m from Legal   2,025 m (broken)",
+      "Legal at least 2,000 m from Lab  2,025 m",
+    ]
+  })
+}
+
+test "needs that contradict each other just leave no plan" with scenarios {
+  needs = `{"team": "Legal", "alone": true}, {"between": ["Legal", "Design"], "max_meters": 0}`
+  with_tool(() => {
+    outcome = plan_for(row_office_with(needs), "--max-moved 12")
+    expect outcome.exit_code == 1
+    expect outcome.stderr
+      == "neighbors: found no plan that keeps the rules and moves at most 12 people\n"
   })
 }

@@ -1,6 +1,7 @@
 // Words the comparison and the seating plan for the designer.
 import unicode
 import ./needless
+import ./obstacle
 import ./office { Need, Office, Team }
 import ./plan { Candidate, Comparison, Source }
 import ./score { Floor }
@@ -166,4 +167,17 @@ pub fn needs(comparison: Comparison) -> Text {
   }
 
   "\n{unicode.format_table(rows, [])}"
+}
+
+// Says why no layout could keep the rules, if there's a plain reason.
+pub fn reason_for_no_plan(floor: Floor, max_moved: Size) -> Text? {
+  claim if result is not none { obstacle.is_hopeless(floor, max_moved) }
+
+  match try obstacle.find(floor, max_moved) {
+    :too_large(number) => {
+      team = floor.office.teams[number]
+      "no zone that {team.name} may use seats {team.people.with_commas()}"
+    }
+    :needs_move(people) => "the needs move at least {people.with_commas()}"
+  }
 }
