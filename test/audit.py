@@ -10,9 +10,10 @@ import random
 import re
 import subprocess
 from collections import namedtuple
-from itertools import product
+from itertools import combinations, product
 
 Score = namedtuple("Score", "walking moved rules")
+Outcome = namedtuple("Outcome", "wording fact is_met")
 
 
 def grid_office(side, spare_desks, seed=None):
@@ -73,7 +74,70 @@ def small_office(seed):
     }
 
 
-def walking(office, seats):
+def seats_today(office):
+    return {team["name"]: team["zone"] for team in office["teams"]}
+
+
+def random_need(office, rng):
+    a, b = rng.sample([team["name"] for team in office["teams"]], 2)
+    zones = rng.sample([zone["name"] for zone in office["zones"]], rng.randint(1, 3))
+    meters = rng.choice([0, rng.randint(1, 90)])
+    return rng.choice(
+        [
+            {"team": a, "only_in": zones},
+            {"team": a, "never_in": zones},
+            {"team": a, "alone": True},
+            {"between": [a, b], "max_meters": meters // 2},
+            {"between": [a, b], "min_meters": meters},
+        ]
+    )
+
+
+def make_room(office, goal):
+    """Adds the desks that a layout lacks. Returns the people that it moves."""
+    for zone in office["zones"]:
+        zone["desks"] = max(zone["desks"], people(teams_in(office, goal, zone)))
+    return people(team for team in office["teams"] if goal[team["name"]] != team["zone"])
+
+
+def plant_needs(office, broken, kept, seed):
+    """Adds needs that some other layout meets. Returns the people who'd move to reach it."""
+    rng = random.Random(seed)
+    today, goal, meters = seats_today(office), seats_today(office), distances(office)
+    for team in rng.sample([team for team in office["teams"] if team["noise"] == "normal"], 25):
+        goal[team["name"]] = rng.choice(office["zones"])["name"]
+
+    wanted, office["needs"] = {False: broken, True: kept}, []
+    while any(wanted.values()):
+        need = random_need(office, rng)
+        is_met_today = judge(need, today, meters).is_met
+        if wanted[is_met_today] and judge(need, goal, meters).is_met:
+            wanted[is_met_today] -= 1
+            office["needs"].append(need)
+    return make_room(office, goal)
+
+
+def plant_groups(office, seed):
+    """Adds groups of tied teams, one of which has to move. Returns the people in them all."""
+    rng = random.Random(seed)
+    goal, office["needs"] = seats_today(office), []
+    for size in range(2, 7):
+        here, there = rng.sample(office["zones"], 2)
+        names = [f"Group {size}.{member}" for member in range(size)]
+        here["desks"] += 3 * size
+        for name in names:
+            office["teams"].append(
+                {"name": name, "people": 3, "zone": here["name"], "noise": "normal"}
+            )
+            goal[name] = there["name"]
+        for pair in combinations(names, 2):
+            office["needs"].append({"between": pair, "max_meters": 0})
+            office["contacts"].append({"between": pair, "trips": 50})
+        office["needs"].append({"team": names[0], "only_in": [there["name"]]})
+    return make_room(office, goal)
+
+
+def distances(office):
     zones = [zone["name"] for zone in office["zones"]]
     meters = {(a, b): 0 if a == b else float("inf") for a, b in product(zones, zones)}
     for walkway in office["walkways"]:
@@ -81,6 +145,11 @@ def walking(office, seats):
         meters[a, b] = meters[b, a] = walkway["meters"]
     for via, a, b in product(zones, repeat=3):
         meters[a, b] = min(meters[a, b], meters[a, via] + meters[via, b])
+    return meters
+
+
+def walking(office, seats):
+    meters = distances(office)
     return sum(
         contact["trips"] * meters[tuple(seats[team] for team in contact["between"])]
         for contact in office["contacts"]
@@ -99,8 +168,60 @@ def people(teams):
     return sum(team["people"] for team in teams)
 
 
+def judge(need, seats, meters):
+    if "between" in need:
+        a, b = need["between"]
+        walk = meters[seats[a], seats[b]]
+        if "max_meters" in need:
+            limit = need["max_meters"]
+            return Outcome(f"{a} at most {limit:,} m from {b}", f"{walk:,} m", walk <= limit)
+        limit = need["min_meters"]
+        return Outcome(f"{a} at least {limit:,} m from {b}", f"{walk:,} m", walk >= limit)
+
+    team = need["team"]
+    zone = seats[team]
+    if zones := need.get("only_in"):
+        return Outcome(f"{team} only in {' or '.join(zones)}", zone, zone in zones)
+    if zones := need.get("never_in"):
+        return Outcome(f"{team} never in {' or '.join(zones)}", zone, zone not in zones)
+    is_alone = list(seats.values()).count(zone) == 1
+    return Outcome(f"{team} alone", "alone" if is_alone else "shared", is_alone)
+
+
+def judge_all(office, seats):
+    if not office.get("needs"):
+        return []
+    meters = distances(office)
+    return [judge(need, seats, meters) for need in office["needs"]]
+
+
+def expected_needs(office, layouts):
+    """The table of needs, for today's layout and the plan's, if there is one."""
+    columns = [["Need"] + [need.wording for need in judge_all(office, layouts[0])]]
+    for heading, seats in zip(["Today", "Plan"], layouts):
+        cells = [fact + ("" if met else " (broken)") for _, fact, met in judge_all(office, seats)]
+        columns.append([heading, *cells])
+    padded = [[cell.ljust(max(map(len, column))) for cell in column] for column in columns]
+    return "".join("  ".join(row).rstrip() + "\n" for row in zip(*padded))
+
+
+def reason_for_no_plan(office, max_moved):
+    leaving = 0
+    for team in office["teams"]:
+        usable = {zone["name"] for zone in office["zones"]}
+        for need in office.get("needs", []):
+            if need.get("team") == team["name"]:
+                usable &= set(need.get("only_in", usable)) - set(need.get("never_in", []))
+        desks = [zone["desks"] for zone in office["zones"] if zone["name"] in usable]
+        if team["people"] > max(desks, default=0):
+            return f"; no zone that {team['name']} may use seats {team['people']:,}"
+        if team["zone"] not in usable:
+            leaving += team["people"]
+    return f"; the needs move at least {leaving:,}" if leaving > max_moved else ""
+
+
 def verdict(office, seats):
-    """Words the first rule about desks or noise that a layout breaks."""
+    """Words the first rule about desks, noise or needs that a layout breaks."""
     for zone in office["zones"]:
         seated = people(teams_in(office, seats, zone))
         if seated > zone["desks"]:
@@ -113,7 +234,9 @@ def verdict(office, seats):
     for a, b in product(quiet, loud):
         if seats[a] == seats[b] or frozenset([seats[a], seats[b]]) in borders:
             return f"broken: {a} (quiet) borders {b} (loud)"
-    return "kept"
+
+    unmet = [need.wording for need in judge_all(office, seats) if not need.is_met]
+    return f"broken: needs {unmet[0]}" if unmet else "kept"
 
 
 def expected_plan(office, seats):
@@ -169,15 +292,18 @@ def audit(office, max_moved, steps, swaps=20_000):
     comparison, *presented = run.stdout.split("\n\n")
 
     scores = read_scores(comparison)
-    today = {team["name"]: team["zone"] for team in office["teams"]}
+    needs = presented.pop() if office.get("needs") else None
+    today = seats_today(office)
     assert scores["Today"] == Score(walking(office, today), 0, verdict(office, today))
 
     allowed = [name for name, score in scores.items() if score.rules == "kept"]
     if not allowed:
         limit = counted(max_moved, "person", "people")
-        message = f"neighbors: found no plan that keeps the rules and moves at most {limit}\n"
+        message = f"neighbors: found no plan that keeps the rules and moves at most {limit}"
+        message += reason_for_no_plan(office, max_moved) + "\n"
         assert (run.returncode, presented, run.stderr) == (1, [], message)
         assert all(score.rules.startswith("broken: ") for score in scores.values())
+        assert needs is None or needs == expected_needs(office, [today])
         return scores, None
 
     assert (run.returncode, run.stderr) == (0, "")
@@ -187,6 +313,7 @@ def audit(office, max_moved, steps, swaps=20_000):
     assert seats.keys() == today.keys()
     assert rows == expected_plan(office, seats)
     assert verdict(office, seats) == "kept"
+    assert needs is None or needs == expected_needs(office, [today, seats])
 
     # The movers go by the last column, so that's where the people moved are counted.
     moved = sum(int(size) for _, _, _, size, origin in rows if origin)
@@ -242,3 +369,23 @@ new["walkways"].append({"between": ["Lobby", "Zone 0"], "meters": 5})
 for team in new["teams"]:
     team["zone"] = "Lobby"
 assert audit(new, people(new["teams"]), steps=1000, swaps=0)[1]
+
+# Small offices with a few needs, or an empty list of them.
+outcomes = set()
+for seed, steps in product(range(30), [0, 200]):
+    small, rng = small_office(seed), random.Random(-seed)
+    small["needs"] = [random_need(small, rng) for _ in range(seed % 4)]
+    outcomes.add(audit(small, max_moved=seed % 17, steps=steps, swaps=100)[1])
+assert outcomes >= {"Tabu search", "Random swaps", None}, outcomes
+
+# Today breaks a dozen needs among 108 teams, or five groups among 95 can only move together.
+for seed in range(4):
+    needy = grid_office(side=6, spare_desks=range(1 + seed), seed=seed)
+    tied = grid_office(side=5, spare_desks=range(1 + seed), seed=seed)
+    planted = [
+        (needy, plant_needs(needy, broken=12, kept=20, seed=seed)),
+        (tied, plant_groups(tied, seed)),
+    ]
+    for office, enough in planted:
+        for limit in enough, people(office["teams"]):
+            assert audit(office, limit, steps=2000, swaps=0)[1], f"no plan for {seed}, {limit}"
