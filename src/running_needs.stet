@@ -1,5 +1,5 @@
 // Keeps the needs' shortfall (see score.stet) up to date as teams move. Each figure here is a sum
-// over the needs, so a move takes out the needs that it bears on, and adds them back as they are
+// over the needs, so a move takes out the needs that name the mover, and adds them back as they are
 // afterward.
 import ./office { Need, zone_of }
 import ./score { Floor, company, count_shortfall, shortfall, swapped, walk_shortfall }
@@ -124,11 +124,30 @@ pub fn RunningNeeds.after_swap(self, layout: [Size], a: Size, b: Size) -> Int {
     + @corrections[a][b]
 }
 
-fn bears_on(mover: Size, need: Need) -> Bool {
+fn names(need: Need, mover: Size) -> Bool {
   match need {
-    :only_in(team, _) | :never_in(team, _) => mover == team
-    :alone(_) => true
+    :only_in(team, _) | :never_in(team, _) | :alone(team) => mover == team
     :at_most(first, second, _) | :at_least(first, second, _) => mover == first or mover == second
+  }
+}
+
+// Brings one need up to date, where `after` differs from `layout` only in the mover's zone.
+fn RunningNeeds.follow(
+  edit self,
+  floor: Floor,
+  layout: [Size],
+  after: [Size],
+  need: Need,
+  mover: Size,
+) {
+  if names(need, mover) {
+    @add(floor, layout, need, -1)
+    @add(floor, after, need, 1)
+  } else if need is :alone(team) {
+    (left, to) = (layout[mover], after[mover])
+    @total += Int(to == layout[team]) - Int(left == layout[team])
+    @shares[team][left] -= 1
+    @shares[team][to] += 1
   }
 }
 
@@ -140,10 +159,5 @@ pub fn RunningNeeds.record_move(edit self, floor: Floor, layout: [Size], mover: 
 
   var after = copy layout
   after[mover] = to
-  for need in floor.office.needs {
-    if bears_on(mover, need) {
-      @add(floor, layout, need, -1)
-      @add(floor, after, need, 1)
-    }
-  }
+  for need in floor.office.needs { @follow(floor, layout, after, need, mover) }
 }
