@@ -4,7 +4,7 @@ part proofs/plan
 
 import ./office { Need, Office, zone_of }
 import ./pair_table { PairTable }
-import ./score { Floor, Score, pair_total, share }
+import ./score { Floor, Score, company, pair_total, share, unmet }
 
 pub spec fn has_desks_for_all(office: Office, layout: [Size]) -> Bool {
   every zone in 0..office.zones.size {
@@ -66,6 +66,7 @@ pub proof fn score_tells_what_is_allowed(
   claim score.keeps_rules(max_moved) == is_allowed(floor, layout, max_moved)
 
   nobody_clashes(floor, layout)
+  nothing_is_unmet(floor, layout, floor.office.needs.size)
 }
 
 pub fn is_met(floor: Floor, layout: [Size], need: Need) -> Bool {

@@ -1,8 +1,10 @@
 // Keeps the needs' shortfall (see score.stet) up to date as teams move. Each figure here is a sum
 // over the needs, so a move takes out the needs that name the mover, and adds them back as they are
 // afterward.
+part proofs/running_needs
+
 import ./office { Need, zone_of }
-import ./score { Floor, company, count_shortfall, shortfall, swapped, walk_shortfall }
+import ./score { Floor, company, count_shortfall, shortfall, swapped, unmet, walk_shortfall }
 
 pub type RunningNeeds {
   pub readonly total: Int,
@@ -12,7 +14,9 @@ pub type RunningNeeds {
   corrections: List<List<Int>>,
 }
 
+// What a team in `zone` would add to one need's shortfall.
 spec fn share(floor: Floor, layout: [Size], need: Need, team: Int, zone: Size) -> Int {
+  if team >= layout.size { return 0 }
   match need {
     :only_in(named, zones) => if team == named and not zones.has(zone) { 1 } else { 0 }
     :never_in(named, zones) => if team == named and zones.has(zone) { 1 } else { 0 }
@@ -28,6 +32,7 @@ spec fn share(floor: Floor, layout: [Size], need: Need, team: Int, zone: Size) -
 
 // Each of a swap's moves is priced as if the two teams ended up together, which they don't.
 spec fn correction(floor: Floor, layout: [Size], need: Need, a: Int, b: Int) -> Int {
+  if max(a, b) >= layout.size { return 0 }
   match need {
     :only_in(_, _) | :never_in(_, _) => 0
     :alone(named) => if a != b and (a == named or b == named) { -2 } else { 0 }
@@ -42,17 +47,20 @@ spec fn correction(floor: Floor, layout: [Size], need: Need, a: Int, b: Int) -> 
 }
 
 pub spec fn RunningNeeds.is_current(self, floor: Floor, layout: [Size]) -> Bool {
-  needs = floor.office.needs
-  @total == score.unmet(floor, layout, needs.size)
+  count = floor.office.needs.size
+  layout.size == floor.office.teams.size
+    and (count == 0 or @shares.size == layout.size)
+    and @counts(floor, layout, count)
+}
+
+// Says whether the figures are those of the first `count` needs.
+spec fn RunningNeeds.counts(self, floor: Floor, layout: [Size], count: Int) -> Bool {
+  @total == unmet(floor, layout, count)
     and (every team, row in @shares {
-      every zone in 0..row.size {
-        row[zone] == needs.sum(need => share(floor, layout, need, team, zone))
-      }
+      every zone, cell in row { cell == share_sum(floor, layout, team, zone, count) }
     })
     and every a, row in @corrections {
-      every b in 0..row.size {
-        row[b] == needs.sum(need => correction(floor, layout, need, a, b))
-      }
+      every b, cell in row { cell == correction_sum(floor, layout, a, b, count) }
     }
 }
 
@@ -68,25 +76,72 @@ pub fn RunningNeeds.empty(floor: Floor) -> RunningNeeds {
 }
 
 pub fn RunningNeeds.new(floor: Floor, layout: [Size]) -> RunningNeeds {
+  require layout.size == floor.office.teams.size
   claim result.is_current(floor, layout)
 
   var running = RunningNeeds.empty(floor)
-  for need in floor.office.needs { running.add(floor, layout, need, 1) }
+  for number, need in floor.office.needs {
+    invariant running.counts(floor, layout, number)
+    invariant floor.office.needs.is_empty() or running.shares.size == layout.size
+
+    running.add(floor, layout, need, 1)
+  }
+
   running
+}
+
+fn add_where(edit row: List<Int>, amount: Int, applies: fn(Size) -> Bool) {
+  claim row.size == old row.size
+  claim every zone, cell in row {
+    cell == (old row)[zone] + if applies(zone) { amount } else { 0 }
+  }
+
+  for zone in 0..row.size {
+    if applies(zone) { row[zone] += amount }
+  }
 }
 
 // Counts a need `times` more times, which may be negative.
 pub fn RunningNeeds.add(edit self, floor: Floor, layout: [Size], need: Need, times: Int) {
+  require layout.size == floor.office.teams.size, need.is_among(layout.size)
+  claim @total == old @total + times * shortfall(floor, layout, need)
+  claim is_same_shape(@shares, old @shares) and every team, row in @shares {
+    every zone, cell in row {
+      cell == (old @shares)[team][zone] + times * share(floor, layout, need, team, zone)
+    }
+  }
+
+  claim is_same_shape(@corrections, old @corrections) and every a, row in @corrections {
+    every b, cell in row {
+      cell == (old @corrections)[a][b] + times * correction(floor, layout, need, a, b)
+    }
+  }
+
   short = count_shortfall(floor, layout, need)
   @total += times * short
   match need {
-    :only_in(team, zones) => for zone, edit cell in @shares[team] {
-      if not zones.has(zone) { cell += times }
-    }
-    :never_in(team, zones) => for zone, edit cell in @shares[team] {
-      if zones.has(zone) { cell += times }
-    }
+    :only_in(team, zones) => add_where(edit @shares[team], times, zone => not zones.has(zone))
+    :never_in(team, zones) => add_where(edit @shares[team], times, zone => zones.has(zone))
     :alone(team) => for other, zone in layout {
+      invariant is_same_shape(@shares, old @shares) and every a, row in @shares {
+        every at, cell in row {
+          added = if a == team {
+            company(layout, team, at, other)
+          } else {
+            Int(a < other and at == layout[team])
+          }
+
+          cell == (old @shares)[a][at] + times * added
+        }
+      }
+
+      invariant is_same_shape(@corrections, old @corrections) and every a, row in @corrections {
+        every b, cell in row {
+          is_done = a != b and ((a == team and b < other) or (b == team and a < other))
+          cell == (old @corrections)[a][b] - if is_done { 2 * times } else { 0 }
+        }
+      }
+
       if other == team { continue }
       @shares[team][zone] += times
       @shares[other][layout[team]] += times
@@ -95,13 +150,8 @@ pub fn RunningNeeds.add(edit self, floor: Floor, layout: [Size], need: Need, tim
     }
     :at_most(first, second, _) | :at_least(first, second, _) => {
       (here, there) = (layout[first], layout[second])
-      for zone, edit cell in @shares[first] {
-        if floor.is_wrong_walk(need, zone, there) { cell += times }
-      }
-
-      for zone, edit cell in @shares[second] {
-        if floor.is_wrong_walk(need, zone, here) { cell += times }
-      }
+      add_where(edit @shares[first], times, zone => floor.is_wrong_walk(need, zone, there))
+      add_where(edit @shares[second], times, zone => floor.is_wrong_walk(need, zone, here))
 
       together =
         Int(floor.is_wrong_walk(need, here, here)) + Int(floor.is_wrong_walk(need, there, there))
@@ -111,15 +161,32 @@ pub fn RunningNeeds.add(edit self, floor: Floor, layout: [Size], need: Need, tim
   }
 }
 
-pub fn RunningNeeds.after_move(self, layout: [Size], team: Size, to: Size) -> Int {
+pub fn RunningNeeds.after_move(self, floor: Floor, layout: [Size], team: Size, to: Size) -> Int {
+  require team < layout.size
+  claim if @is_current(floor, layout) {
+    result == unmet(floor, layout.with_item_at(team, to), floor.office.needs.size)
+  } by {
+    unmet_after_move(floor, layout, team, to, floor.office.needs.size)
+  }
+
   if @shares.is_empty() { return @total }
   @total + @shares[team][to] - @shares[team][layout[team]]
 }
 
-pub fn RunningNeeds.after_swap(self, layout: [Size], a: Size, b: Size) -> Int {
+pub fn RunningNeeds.after_swap(self, floor: Floor, layout: [Size], a: Size, b: Size) -> Int {
+  require a < layout.size, b < layout.size, layout[a] != layout[b]
+
+  spec count = floor.office.needs.size
+  claim if @is_current(floor, layout) { result == unmet(floor, swapped(layout, a, b), count) } by {
+    unmet_after_move(floor, layout, a, layout[b], count)
+    unmet_after_move(floor, layout, b, layout[a], count)
+    unmet_after_move(floor, layout.with_item_at(a, layout[b]), b, layout[a], count)
+    second_move_of_swap(floor, layout, a, b, count)
+  }
+
   if @shares.is_empty() { return @total }
-  @after_move(layout, a, layout[b])
-    + @after_move(layout, b, layout[a])
+  @after_move(floor, layout, a, layout[b])
+    + @after_move(floor, layout, b, layout[a])
     - @total
     + @corrections[a][b]
 }
@@ -140,11 +207,34 @@ fn RunningNeeds.follow(
   need: Need,
   mover: Size,
 ) {
+  require layout.size == floor.office.teams.size, need.is_among(layout.size)
+  require mover < layout.size, mover < after.size
+  proved require after == layout.with_item_at(mover, after[mover])
+  claim @total == old @total + shortfall(floor, after, need) - shortfall(floor, layout, need)
+  claim is_same_shape(@shares, old @shares) and every team, row in @shares {
+    every zone, cell in row {
+      cell
+        == (old @shares)[team][zone]
+          + share(floor, after, need, team, zone)
+          - share(floor, layout, need, team, zone)
+    }
+  }
+
+  claim is_same_shape(@corrections, old @corrections) and every a, row in @corrections {
+    every b, cell in row {
+      cell
+        == (old @corrections)[a][b]
+          + correction(floor, after, need, a, b)
+          - correction(floor, layout, need, a, b)
+    }
+  }
+
   if names(need, mover) {
     @add(floor, layout, need, -1)
     @add(floor, after, need, 1)
   } else if need is :alone(team) {
     (left, to) = (layout[mover], after[mover])
+    proof company_after_move(layout, mover, to, team, layout.size)
     @total += Int(to == layout[team]) - Int(left == layout[team])
     @shares[team][left] -= 1
     @shares[team][to] += 1
@@ -159,5 +249,30 @@ pub fn RunningNeeds.record_move(edit self, floor: Floor, layout: [Size], mover: 
 
   var after = copy layout
   after[mover] = to
-  for need in floor.office.needs { @follow(floor, layout, after, need, mover) }
+  spec count = floor.office.needs.size
+  for done, need in floor.office.needs {
+    // The needs that are done count as they are after the move, and the rest as they were before.
+    invariant @shares.size == old @shares.size
+    invariant @total
+      == unmet(floor, after, done) + unmet(floor, layout, count) - unmet(floor, layout, done)
+    invariant every team, row in @shares {
+      every zone, cell in row {
+        cell
+          == share_sum(floor, after, team, zone, done)
+            + share_sum(floor, layout, team, zone, count)
+            - share_sum(floor, layout, team, zone, done)
+      }
+    }
+
+    invariant every a, row in @corrections {
+      every b, cell in row {
+        cell
+          == correction_sum(floor, after, a, b, done)
+            + correction_sum(floor, layout, a, b, count)
+            - correction_sum(floor, layout, a, b, done)
+      }
+    }
+
+    @follow(floor, layout, after, need, mover)
+  }
 }

@@ -232,8 +232,8 @@ fn Search.choose(self) -> Choice? {
   weighted = @prices.weigh(@tally)
   @choose_by((change, score) => {
     unmet = match change {
-      :move(team, to) => weighted.after_move(@tally.layout, team, to)
-      :swap(a, b) => weighted.after_swap(@tally.layout, a, b)
+      :move(team, to) => weighted.after_move(@tally.floor, @tally.layout, team, to)
+      :swap(a, b) => weighted.after_swap(@tally.floor, @tally.layout, a, b)
     }
 
     @prices.cost(score, @max_moved) + @prices.unmet * F64(unmet)

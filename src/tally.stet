@@ -89,7 +89,7 @@ pub inline fn Tally.score_after_move(self, team: Size, to: Size) -> Score {
     walking: @walking.total + @walking.change_by_move(@layout, team, to),
     clashes: @clashes.total + @clashes.change_by_move(@layout, team, to),
     deskless: @deskless + @deskless_change(@layout[team], -people) + @deskless_change(to, people),
-    unmet: @needs.after_move(@layout, team, to),
+    unmet: @needs.after_move(@floor, @layout, team, to),
     moved: @moved + @moved_change(team, to),
   }
 }
@@ -107,7 +107,7 @@ pub fn Tally.score_after_swap(self, a: Size, b: Size) -> Score {
     clashes: @clashes.total
       + @clashes.change_by_swap(@floor.opposed, office.borders, @layout, a, b),
     deskless: @deskless + @deskless_change(@layout[a], gain) + @deskless_change(@layout[b], -gain),
-    unmet: @needs.after_swap(@layout, a, b),
+    unmet: @needs.after_swap(@floor, @layout, a, b),
     moved: @moved + @moved_change(a, @layout[b]) + @moved_change(b, @layout[a]),
   }
 }

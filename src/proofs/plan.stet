@@ -53,3 +53,25 @@ proof fn nobody_clashes(floor: Floor, layout: [Size]) {
     }
   }
 }
+
+proof fn has_no_company(layout: [Size], team: Int, zone: Int, count: Int) {
+  require 0 <= count <= layout.size
+  claim company(layout, team, zone, count) >= 0
+  claim (company(layout, team, zone, count) == 0)
+    == every other in 0..count { other == team or layout[other] != zone }
+
+  if count > 0 { has_no_company(layout, team, zone, count - 1) }
+}
+
+proof fn nothing_is_unmet(floor: Floor, layout: [Size], count: Int) {
+  require 0 <= count <= floor.office.needs.size
+  claim unmet(floor, layout, count) >= 0
+  claim (unmet(floor, layout, count) == 0) == meets_needs(floor, layout, count)
+
+  if count > 0 {
+    nothing_is_unmet(floor, layout, count - 1)
+    if floor.office.needs[count - 1] is :alone(team) {
+      has_no_company(layout, team, zone_of(layout, team), layout.size)
+    }
+  }
+}
