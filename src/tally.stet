@@ -70,6 +70,7 @@ fn Tally.moved_change(self, number: Size, to: Size) -> Int {
     - (if @layout[number] == team.today { 0 } else { team.people })
 }
 
+// This and the next are the search's innermost loops, where a call costs a few percent.
 pub inline fn Tally.score_after_move(self, team: Size, to: Size) -> Score {
   require team < @layout.size, to < @floor.office.zones.size, @layout[team] != to
   claim @floor.is_score_of(@layout.with_item_at(team, to), result)
@@ -94,7 +95,7 @@ pub inline fn Tally.score_after_move(self, team: Size, to: Size) -> Score {
   }
 }
 
-pub fn Tally.score_after_swap(self, a: Size, b: Size) -> Score {
+pub inline fn Tally.score_after_swap(self, a: Size, b: Size) -> Score {
   require a < @layout.size, b < @layout.size, @layout[a] != @layout[b]
   claim @floor.is_score_of(swapped(@layout, a, b), result)
 
