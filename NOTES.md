@@ -11,7 +11,8 @@ None.
 5. Every team has a zone, and the plan's walking and people moved are the true figures.
 6. Nobody moves for nothing: no team that moves, and no two together, could stay with the rules kept
    and no more walking. If today's layout keeps the rules, a plan that moves anyone has less walking
-   than today. A need is a rule, so a move that it calls for isn't for nothing.
+   than today. A need is a rule, so a move that it calls for isn't for nothing. Three teams that
+   could only stay together needn't be tried.
 7. Every distance is the shortest walk along the office's walkways, whatever Python answers.
 8. The accepted plan meets every need.
 9. A reason given for having no plan is true: no layout could keep the rules.

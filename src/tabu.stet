@@ -1,5 +1,6 @@
 // Tabu search. Each step makes the best move or swap there is, even if it makes things worse, and
-// then briefly forbids a team to go back to the zone that it left.
+// then briefly forbids a team to go back to the zone that it left. Now and then it also moves a
+// group of teams that needs tie together.
 //
 // On a full floor there's often no way from one good layout to another that keeps the rules at
 // every step. So the search may break them, at a price, but remembers only layouts that keep them.
