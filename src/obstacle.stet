@@ -77,8 +77,6 @@ pub fn find(floor: Floor, max_moved: Size) -> Obstacle? {
 
   office = floor.office
   for team in 0..office.teams.size {
-    invariant every earlier in 0..team { not is_too_large(office, earlier) }
-
     if not fits_somewhere(office, team) {
       prove every layout: List<Size> {
         if office.seats_every_team(layout) { not is_allowed(floor, layout, max_moved) }

@@ -133,8 +133,6 @@ fn first_breach(floor: Floor, layout: [Size], max_moved: Size) -> Breach? {
   }
 
   for number, need in office.needs {
-    invariant meets_needs(floor, layout, number)
-
     if not is_met(floor, layout, need) { return :unmet(number) }
   }
 

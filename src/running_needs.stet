@@ -82,7 +82,6 @@ pub fn RunningNeeds.new(floor: Floor, layout: [Size]) -> RunningNeeds {
   var running = RunningNeeds.empty(floor)
   for number, need in floor.office.needs {
     invariant running.counts(floor, layout, number)
-    invariant floor.office.needs.is_empty() or running.shares.size == layout.size
 
     running.add(floor, layout, need, 1)
   }
@@ -178,8 +177,6 @@ pub fn RunningNeeds.after_swap(self, floor: Floor, layout: [Size], a: Size, b: S
 
   spec count = floor.office.needs.size
   claim if @is_current(floor, layout) { result == unmet(floor, swapped(layout, a, b), count) } by {
-    unmet_after_move(floor, layout, a, layout[b], count)
-    unmet_after_move(floor, layout, b, layout[a], count)
     unmet_after_move(floor, layout.with_item_at(a, layout[b]), b, layout[a], count)
     second_move_of_swap(floor, layout, a, b, count)
   }

@@ -198,6 +198,7 @@ fn Search.choose_by(self, cost_of: fn(Change, Score) -> F64) -> Choice? {
 
   var chosen: Choice? = none
   for a, here in @tally.layout {
+    // No allowed change of an earlier team is better than both the choice and the best so far.
     invariant @is_sound(chosen) and @has_tried_teams(chosen, a)
 
     for there in 0..@tally.floor.office.zones.size {

@@ -122,7 +122,6 @@ pub fn Tally.move(edit self, team: Size, to: Size) {
 
   office = @floor.office
   after = @score_after_move(team, to)
-  proof deskless_after_move(office, @layout, team, to, office.zones.size)
 
   @walking.record_move(office.trips, @floor.distances, @layout, team, to)
   @clashes.record_move(@floor.opposed, office.borders, @layout, team, to)

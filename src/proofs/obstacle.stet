@@ -18,7 +18,6 @@ proof fn allowed_layout_fits(floor: Floor, layout: [Size], max_moved: Size, team
 
   if floor.office.seats_every_team(layout) and is_allowed(floor, layout, max_moved) {
     team_is_seated(floor.office, layout, team, layout.size)
-    prove is_open_to(floor.office, team, layout[team])
   }
 }
 
