@@ -1,7 +1,9 @@
 # Notes
 
 ## Open questions about the spec
-None.
+- `--min-saving` is to leave out every move that saves too little, but that can overfill a zone, put
+  a quiet team by a loud one or break a need. Rules 1, 2 and 8 outrank it, so such a move is kept.
+  Should the plan say which moves were kept for that reason? For now its form is unchanged.
 
 ## Rules that must always hold
 1. No zone holds more people than it has desks.
@@ -16,6 +18,10 @@ None.
 7. Every distance is the shortest walk along the office's walkways, whatever Python answers.
 8. The accepted plan meets every need.
 9. A reason given for having no plan is true: no layout could keep the rules.
+10. No team that the plan moves, and no two together, could stay with the rules kept and save less
+    than `--min-saving` for each of their people.
+11. `--min-saving` only leaves moves out, and never turns a layout that keeps the rules into one that
+    doesn't. At 0 it changes nothing.
 
 ## Other rules that a user would notice
 - The spec's "both layouts" are the random swaps' and the tabu search's. Today's is recounted and
@@ -23,7 +29,12 @@ None.
 - A quiet team may not share a zone with a loud one. Sharing counts as bordering.
 - If today's layout breaks a rule or a need, the plan has to mend it within the move limit, even if
   that means more walking. If no such plan is found, none is presented.
-- Any saving is worth a move. Within the limit, any number of people may move to save a meter a week.
+- By default any saving is worth a move, so any number of people within the limit may move to save a
+  meter a week. `--min-saving` sets what a move has to save, and exactly that much is enough.
+- `--min-saving` starts from the layouts that a run without it compares. A move that falls short by
+  itself is left out before any two are weighed, so that it doesn't take a good move with it.
+- A search's layout that breaks a rule also loses its moves that fall short of `--min-saving`, unless
+  that would add to its people without a desk, its noise clashes or its unmet needs.
 - A team is never split between zones. A designer who wants that lists it as two teams.
 - All of a team's needs apply. Needs that contradict each other aren't bad input, and leave no plan.
 - The tabu search works toward the needs. The random swaps don't know them, but are judged by them.
