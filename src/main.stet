@@ -17,12 +17,15 @@ import ./tabu
 data Options {
   office: cli.File,      // a JSON file of zones, walkways, borders, teams, contacts and needs
   max_moved: Size,       // the most people that the plan may move
+  min_saving: Size = 0,  // the meters a week that a move has to save for each person who moves
   steps: Size = 20_000,  // how many steps the tabu search takes
   swaps: Size = 20_000,  // how many random swaps the old module tries
   seed: u64 = 1,         // the same seed gives the same plan
 }
 
-Options is cli.Cli { office as "OFFICE", max_moved as "--max-moved PEOPLE" }
+Options is cli.Cli {
+  office as "OFFICE", max_moved as "--max-moved PEOPLE", min_saving as "--min-saving METERS"
+}
 
 type NoPlan { reason: Text? }
 
@@ -39,26 +42,36 @@ fn compare(floor: Floor, options: Options) -> Comparison {
       and (any tabu.search(asked, max_moved, steps, seed) returned found {
         identical(asked, floor)
           and (max_moved, steps, seed) == (options.max_moved, options.steps, options.seed)
-          and needless.is_trimmed_from(floor, options.max_moved, searched.layout, found.layout)
+          and needless.is_trimmed_from(
+            floor, options.max_moved, options.min_saving, searched.layout, found.layout,
+          )
       })
       and any old_module.random_swaps(asked, max_moved, tries, seed) returned layout {
         identical(asked, floor)
           and (max_moved, tries, seed) == (options.max_moved, options.swaps, options.seed)
-          and needless.is_trimmed_from(floor, options.max_moved, swapped.layout, layout)
+          and needless.is_trimmed_from(
+            floor, options.max_moved, options.min_saving, swapped.layout, layout,
+          )
       }
   }
 
   claim if succeeds {
     every candidate in result.candidates {
-      needless.has_none(floor, options.max_moved, candidate.layout)
+      needless.has_none(floor, options.max_moved, options.min_saving, candidate.layout)
     }
   }
 
   var comparison = Comparison(floor, options.max_moved)
   found = tabu.search(floor, options.max_moved, options.steps, options.seed)
-  comparison.add(:tabu_search, needless.trimmed(floor, options.max_moved, found.layout))
+  comparison.add(
+    :tabu_search,
+    needless.trimmed(floor, options.max_moved, options.min_saving, found.layout),
+  )
   swapped = old_module.random_swaps(floor, options.max_moved, options.swaps, options.seed)
-  comparison.add(:random_swaps, needless.trimmed(floor, options.max_moved, swapped))
+  comparison.add(
+    :random_swaps,
+    needless.trimmed(floor, options.max_moved, options.min_saving, swapped),
+  )
   comparison
 }
 
@@ -68,6 +81,7 @@ fn run(options: Options) {
     comparison.accepted() == plan
       and (any compare(_, _) returned compared { identical(compared, comparison) })
       and comparison.max_moved == options.max_moved
+      and needless.has_none(comparison.floor, options.max_moved, options.min_saving, plan.layout)
       and any office_file.parse(_) returned office { identical(office, comparison.floor.office) }
   }
 

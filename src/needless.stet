@@ -1,8 +1,9 @@
 // A move is *needless* if the team could stay in today's zone, with every rule kept and no more
-// walking. On a full floor two teams can often only stay together, so pairs count too.
+// walking, or less than `min_saving` more for each of its people. Two teams can often only stay
+// together, on a full floor or if one follows the other, so pairs count too.
 import ./office { Office }
 import ./plan { is_allowed }
-import ./score as scoring { Floor, pair_total }
+import ./score as scoring { Floor, Score, moved, pair_total }
 import ./tally { Tally }
 
 // The layout once a team is back in today's zone.
@@ -19,29 +20,43 @@ spec fn walking(floor: Floor, layout: [Size]) -> Int {
   pair_total(floor.office.trips, floor.distances, layout, layout.size)
 }
 
-// Says whether two teams both move for nothing. For one team alone, `a` and `b` are the same.
-spec fn could_stay(floor: Floor, max_moved: Size, layout: [Size], a: Int, b: Int) -> Bool {
-  office = floor.office
-  staying = undone(office, undone(office, layout, a), b)
-  has_moved(office, layout, a)
-    and has_moved(office, layout, b)
-    and is_allowed(floor, staying, max_moved)
-    and walking(floor, staying) <= walking(floor, layout)
+spec fn is_too_little(saving: Int, people: Int, min_saving: Size) -> Bool {
+  saving <= 0 or saving < min_saving * people
 }
 
-pub spec fn has_none(floor: Floor, max_moved: Size, layout: [Size]) -> Bool {
+// Says whether two teams both move for too little. For one team alone, `a` and `b` are the same.
+spec fn could_stay(
+  floor: Floor,
+  max_moved: Size,
+  min_saving: Size,
+  layout: [Size],
+  a: Int,
+  b: Int,
+) -> Bool {
+  office = floor.office
+  if not (has_moved(office, layout, a) and has_moved(office, layout, b)) { return false }
+
+  staying = undone(office, undone(office, layout, a), b)
+  people = office.teams[a].people + if b == a { 0 } else { office.teams[b].people }
+  is_allowed(floor, staying, max_moved)
+    and is_too_little(walking(floor, staying) - walking(floor, layout), people, min_saving)
+}
+
+pub spec fn has_none(floor: Floor, max_moved: Size, min_saving: Size, layout: [Size]) -> Bool {
   every a in 0..layout.size {
-    every b in 0..layout.size { not could_stay(floor, max_moved, layout, a, b) }
+    every b in 0..layout.size { not could_stay(floor, max_moved, min_saving, layout, a, b) }
   }
 }
 
-// Says whether `layout` is `proposed` with some moves left out, and is no worse for that.
+// Says whether `layout` is `proposed` with some moves left out, which together saved too little.
 pub spec fn is_trimmed_from(
   floor: Floor,
   max_moved: Size,
+  min_saving: Size,
   layout: [Size],
   proposed: [Size],
 ) -> Bool {
+  spared = moved(floor.office, proposed, proposed.size) - moved(floor.office, layout, layout.size)
   floor.office.seats_every_team(layout)
     and layout.size == proposed.size
     and (every team in 0..layout.size {
@@ -49,18 +64,26 @@ pub spec fn is_trimmed_from(
     })
     and (layout == proposed
       or (is_allowed(floor, layout, max_moved)
-        and walking(floor, layout) <= walking(floor, proposed)))
+        and spared >= 0
+        and is_too_little(walking(floor, layout) - walking(floor, proposed), spared, min_saving)))
+}
+
+// Decides by a layout's scores with one or two moves, and without them.
+fn should_stay(moving: Score, staying: Score, max_moved: Size, min_saving: Size) -> Bool {
+  saving = staying.walking - moving.walking
+  people = moving.moved - staying.moved
+  staying.keeps_rules(max_moved) and (saving <= 0 or saving < i128(min_saving) * people)
 }
 
 // Leaves a team in today's zone if it could stay there, alone or with one other team that then
 // stays too. Says whether it did.
-fn try_staying(edit tally: Tally, max_moved: Size, a: Size) -> Bool {
+fn try_staying(edit tally: Tally, max_moved: Size, min_saving: Size, a: Size) -> Bool {
   require a < tally.layout.size
   claim identical(tally.floor, old tally.floor)
-  claim is_trimmed_from(tally.floor, max_moved, tally.layout, old tally.layout)
+  claim is_trimmed_from(tally.floor, max_moved, min_saving, tally.layout, old tally.layout)
   claim if not result {
     tally.layout == old tally.layout and every b in 0..tally.layout.size {
-      not could_stay(tally.floor, max_moved, tally.layout, a, b)
+      not could_stay(tally.floor, max_moved, min_saving, tally.layout, a, b)
     }
   }
 
@@ -68,7 +91,7 @@ fn try_staying(edit tally: Tally, max_moved: Size, a: Size) -> Bool {
   today = tally.floor.office.teams[a].today
   if proposed == today { return false }
 
-  most_walking = tally.score().walking
+  moving = tally.score()
   tally.move(a, today)
   for b in 0..tally.layout.size {
     other_today = tally.floor.office.teams[b].today
@@ -80,7 +103,7 @@ fn try_staying(edit tally: Tally, max_moved: Size, a: Size) -> Bool {
       score,
       max_moved,
     )
-    if score.keeps_rules(max_moved) and score.walking <= most_walking {
+    if should_stay(moving, score, max_moved, min_saving) {
       tally.move(b, other_today)
       return true
     }
@@ -91,9 +114,10 @@ fn try_staying(edit tally: Tally, max_moved: Size, a: Size) -> Bool {
 }
 
 // Returns a search's layout without its needless moves.
-pub fn trimmed(floor: Floor, max_moved: Size, proposed: [Size]) -> List<Size> {
+pub fn trimmed(floor: Floor, max_moved: Size, min_saving: Size, proposed: [Size]) -> List<Size> {
   require floor.office.seats_every_team(proposed)
-  claim has_none(floor, max_moved, result) and is_trimmed_from(floor, max_moved, result, proposed)
+  claim has_none(floor, max_moved, min_saving, result)
+    and is_trimmed_from(floor, max_moved, min_saving, result, proposed)
 
   var tally = Tally(floor)
   for team, zone in proposed {
@@ -102,20 +126,22 @@ pub fn trimmed(floor: Floor, max_moved: Size, proposed: [Size]) -> List<Size> {
     tally.move(team, zone)
   }
 
-  // A team that stays frees desks elsewhere, which may let one that was tried earlier stay too.
+  // A team that stays frees desks and changes what others save, so those are tried again.
   loop {
-    // Each team that stays leaves the layout no worse, so any number of them do.
-    invariant is_trimmed_from(floor, max_moved, tally.layout, proposed)
+    // Each move that's left out saves too little, so any number of them do together.
+    invariant is_trimmed_from(floor, max_moved, min_saving, tally.layout, proposed)
 
     var is_settled = true
     for team in 0..proposed.size {
       invariant if is_settled {
         every a in 0..team {
-          every b in 0..proposed.size { not could_stay(floor, max_moved, tally.layout, a, b) }
+          every b in 0..proposed.size {
+            not could_stay(floor, max_moved, min_saving, tally.layout, a, b)
+          }
         }
       }
 
-      if try_staying(edit tally, max_moved, team) { is_settled = false }
+      if try_staying(edit tally, max_moved, min_saving, team) { is_settled = false }
     }
 
     if is_settled { return tally.layout }
