@@ -113,6 +113,60 @@ fn try_staying(edit tally: Tally, max_moved: Size, min_saving: Size, a: Size) ->
   false
 }
 
+// Leaves the first team that could stay alone in today's zone. Says whether there was one.
+fn try_any_alone(edit tally: Tally, max_moved: Size, min_saving: Size) -> Bool {
+  claim identical(tally.floor, old tally.floor)
+  claim is_trimmed_from(tally.floor, max_moved, min_saving, tally.layout, old tally.layout)
+  claim if not result { tally.layout == old tally.layout }
+
+  for team in 0..tally.layout.size {
+    today = tally.floor.office.teams[team].today
+    if tally.layout[team] == today { continue }
+    if should_stay(tally.score(), tally.score_after_move(team, today), max_moved, min_saving) {
+      tally.move(team, today)
+      return true
+    }
+  }
+
+  false
+}
+
+// Leaves moves out until there's none left to leave out.
+fn settle(edit tally: Tally, max_moved: Size, min_saving: Size) {
+  claim identical(tally.floor, old tally.floor)
+  claim has_none(tally.floor, max_moved, min_saving, tally.layout)
+  claim is_trimmed_from(tally.floor, max_moved, min_saving, tally.layout, old tally.layout)
+
+  spec floor = tally.floor
+  spec proposed = tally.layout
+
+  // A team that stays frees desks and changes what others save, so those are tried again.
+  loop {
+    // Each move that's left out saves too little, so any number of them do together.
+    invariant is_trimmed_from(floor, max_moved, min_saving, tally.layout, proposed)
+
+    var is_settled = true
+    for team in 0..tally.layout.size {
+      invariant if is_settled {
+        every a in 0..team {
+          every b in 0..proposed.size {
+            not could_stay(floor, max_moved, min_saving, tally.layout, a, b)
+          }
+        }
+      }
+
+      // Teams go alone first, or one that falls far short could take any good move with it.
+      while min_saving > 0 and try_any_alone(edit tally, max_moved, min_saving) {
+        is_settled = false
+      }
+
+      if try_staying(edit tally, max_moved, min_saving, team) { is_settled = false }
+    }
+
+    if is_settled { return }
+  }
+}
+
 // Returns a search's layout without its needless moves.
 pub fn trimmed(floor: Floor, max_moved: Size, min_saving: Size, proposed: [Size]) -> List<Size> {
   require floor.office.seats_every_team(proposed)
@@ -126,24 +180,8 @@ pub fn trimmed(floor: Floor, max_moved: Size, min_saving: Size, proposed: [Size]
     tally.move(team, zone)
   }
 
-  // A team that stays frees desks and changes what others save, so those are tried again.
-  loop {
-    // Each move that's left out saves too little, so any number of them do together.
-    invariant is_trimmed_from(floor, max_moved, min_saving, tally.layout, proposed)
-
-    var is_settled = true
-    for team in 0..proposed.size {
-      invariant if is_settled {
-        every a in 0..team {
-          every b in 0..proposed.size {
-            not could_stay(floor, max_moved, min_saving, tally.layout, a, b)
-          }
-        }
-      }
-
-      if try_staying(edit tally, max_moved, min_saving, team) { is_settled = false }
-    }
-
-    if is_settled { return tally.layout }
-  }
+  // Moves that save nothing go first, before another team that stays can take back their desks.
+  settle(edit tally, max_moved, min_saving: 0)
+  if min_saving > 0 { settle(edit tally, max_moved, min_saving) }
+  tally.layout
 }

@@ -1,4 +1,6 @@
+import ./office { Team, Walkway, Zone }
 import ./office_file
+import ./pair_table { PairTable }
 import ./samples { measured, row_floor, row_office, row_office_with }
 
 // The teams are Sales, Design, Support and Legal, and today's layout is [0, 1, 2, 2].
@@ -57,4 +59,36 @@ test "the largest least saving, times a team of many, doesn't overflow" {
     .replace(`3, "zone": "East"`, `1000000000, "zone": "East"`)
   floor = measured(office_file.parse(huge))
   expect trimmed(floor, max_moved: 1 << 56, min_saving: 1 << 56, [0, 1, 0, 2]) == [0, 1, 2, 2]
+}
+
+// Three zones in a row, 10 meters apart, with these desks. Each team is its people and today's
+// zone, and each contact is two teams and their trips.
+fn row_of(desks: [Size], teams: [(Size, Size)], contacts: [(Size, Size, Size)]) -> Floor {
+  var trips = PairTable(teams.size), borders = PairTable(3)
+  for (a, b, count) in contacts { trips.set(a, b, count) }
+  for zone in 0..3 { borders.set(zone, zone, 1) }
+  measured(Office {
+    zones: desks.map(count => Zone { name: "Zone", desks: count }),
+    teams: teams.map(((people, today)) => Team { name: "Team", people, noise: :normal, today }),
+    walkways: [
+      Walkway { first: 0, second: 1, meters: 10 },
+      Walkway { first: 1, second: 2, meters: 10 },
+    ],
+    borders,
+    trips,
+  })
+}
+
+// One team of 1 saves 100 meters, and one of 9 saves 10. Together they'd fall short too.
+test "a move that falls short by itself doesn't take a good one with it" {
+  floor = row_of([20, 20, 20], [(1, 1), (9, 1), (5, 0)], [(0, 2, 10), (1, 2, 1)])
+  expect trimmed(floor, max_moved: 10, min_saving: 20, [0, 0, 0]) == [0, 1, 0]
+}
+
+// Teams 1 and 2 trade zones for nothing, and team 0 saves 20 meters. If it stayed first, it would
+// take the desks that team 1 needs to go back.
+test "a least saving doesn't keep a move that a run without it leaves out" {
+  floor = row_of([4, 3, 9], [(2, 0), (3, 0), (2, 1), (5, 2)], [(0, 3, 1)])
+  expect trimmed(floor, max_moved: 7, min_saving: 0, [2, 1, 0, 2]) == [2, 0, 1, 2]
+  expect trimmed(floor, max_moved: 7, min_saving: 20, [2, 1, 0, 2]) == [2, 0, 1, 2]
 }
