@@ -746,3 +746,14 @@ test "a bad least saving is refused as bad steps are" with scenarios {
     expect refused == CommandResult { exit_code: 2, stderr } and stderr.contains("min-saving")
   })
 }
+
+test "a layout that breaks a need is shown without its small moves too" with scenarios {
+  office = row_office_with(`{"team": "Legal", "never_in": ["East"]}`)
+  (min_saving, figures) = each((16, " 80             6"), (17, "180             0"))
+  with_tool(() => {
+    outcome = plan_for(office, "--max-moved 6 --steps 0 --min-saving {min_saving}")
+    expect outcome.exit_code == 1
+    expect outcome.stdout.lines()[3]
+      == "Random swaps            {figures}  broken: needs Legal never in East"
+  })
+}

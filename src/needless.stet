@@ -1,9 +1,12 @@
 // A move is *needless* if the team could stay in today's zone, with every rule kept and no more
 // walking, or less than `min_saving` more for each of its people. Two teams can often only stay
 // together, on a full floor or if one follows the other, so pairs count too.
+//
+// A layout that breaks a rule is shown too. With a `min_saving`, it loses such moves as well,
+// unless it would then be further from keeping the rules.
 import ./office { Office }
 import ./plan { is_allowed }
-import ./score as scoring { Floor, Score, moved, pair_total }
+import ./score as scoring { Floor, Score, deskless, moved, pair_total, unmet }
 import ./tally { Tally }
 
 // The layout once a team is back in today's zone.
@@ -18,6 +21,28 @@ spec fn has_moved(office: Office, layout: [Size], team: Int) -> Bool {
 
 spec fn walking(floor: Floor, layout: [Size]) -> Int {
   pair_total(floor.office.trips, floor.distances, layout, layout.size)
+}
+
+spec fn clashes(floor: Floor, layout: [Size]) -> Int {
+  pair_total(floor.opposed, floor.office.borders, layout, layout.size)
+}
+
+// Says whether the rules let `layout` become `staying`.
+spec fn rules_permit(
+  floor: Floor,
+  max_moved: Size,
+  min_saving: Size,
+  layout: [Size],
+  staying: [Size],
+) -> Bool {
+  office = floor.office
+  is_allowed(floor, staying, max_moved)
+    or (min_saving > 0
+      and not is_allowed(floor, layout, max_moved)
+      and deskless(office, staying, office.zones.size)
+        <= deskless(office, layout, office.zones.size)
+      and clashes(floor, staying) <= clashes(floor, layout)
+      and unmet(floor, staying, office.needs.size) <= unmet(floor, layout, office.needs.size))
 }
 
 spec fn is_too_little(saving: Int, people: Int, min_saving: Size) -> Bool {
@@ -38,7 +63,7 @@ spec fn could_stay(
 
   staying = undone(office, undone(office, layout, a), b)
   people = office.teams[a].people + if b == a { 0 } else { office.teams[b].people }
-  is_allowed(floor, staying, max_moved)
+  rules_permit(floor, max_moved, min_saving, layout, staying)
     and is_too_little(walking(floor, staying) - walking(floor, layout), people, min_saving)
 }
 
@@ -63,7 +88,7 @@ pub spec fn is_trimmed_from(
       layout[team] == proposed[team] or not has_moved(floor.office, layout, team)
     })
     and (layout == proposed
-      or (is_allowed(floor, layout, max_moved)
+      or (rules_permit(floor, max_moved, min_saving, proposed, layout)
         and spared >= 0
         and is_too_little(walking(floor, layout) - walking(floor, proposed), spared, min_saving)))
 }
@@ -72,7 +97,14 @@ pub spec fn is_trimmed_from(
 fn should_stay(moving: Score, staying: Score, max_moved: Size, min_saving: Size) -> Bool {
   saving = staying.walking - moving.walking
   people = moving.moved - staying.moved
-  staying.keeps_rules(max_moved) and (saving <= 0 or saving < i128(min_saving) * people)
+  if saving > 0 and saving >= i128(min_saving) * people { return false }
+  if staying.keeps_rules(max_moved) { return true }
+
+  min_saving > 0
+    and not moving.keeps_rules(max_moved)
+    and staying.deskless <= moving.deskless
+    and staying.clashes <= moving.clashes
+    and staying.unmet <= moving.unmet
 }
 
 // Leaves a team in today's zone if it could stay there, alone or with one other team that then

@@ -46,10 +46,13 @@ test "a move that desks, noise or a need calls for is kept, however little it sa
       [0, 1, 1, 2],
     ),
   )
+
+  // It's kept too in a layout that breaks another rule, which here is the move limit.
+  max_moved = each(6, 0)
   floor = measured(office_file.parse(office))
   proposed = layout.map(zone => Size(zone))
   expect proposed != floor.office.today()
-  expect trimmed(floor, max_moved: 6, min_saving: 1000, proposed) == proposed
+  expect trimmed(floor, max_moved, min_saving: 1000, proposed) == proposed
 }
 
 test "the largest least saving, times a team of many, doesn't overflow" {
@@ -91,4 +94,13 @@ test "a least saving doesn't keep a move that a run without it leaves out" {
   floor = row_of([4, 3, 9], [(2, 0), (3, 0), (2, 1), (5, 2)], [(0, 3, 1)])
   expect trimmed(floor, max_moved: 7, min_saving: 0, [2, 1, 0, 2]) == [2, 0, 1, 2]
   expect trimmed(floor, max_moved: 7, min_saving: 20, [2, 1, 0, 2]) == [2, 0, 1, 2]
+}
+
+// Legal breaks its need either way. Support's move saves 50 meters a person, and Design's nothing.
+test "a layout that stays broken loses its small moves too, but only with a least saving" {
+  office = row_office_with(`{"team": "Legal", "never_in": ["East"]}`)
+  floor = measured(office_file.parse(office.replace(`"desks": 6`, `"desks": 7`)))
+  expect trimmed(floor, max_moved: 6, min_saving: 0, [0, 2, 0, 2]) == [0, 2, 0, 2]
+  expect trimmed(floor, max_moved: 6, min_saving: 50, [0, 2, 0, 2]) == [0, 1, 0, 2]
+  expect trimmed(floor, max_moved: 6, min_saving: 51, [0, 2, 0, 2]) == [0, 1, 2, 2]
 }
