@@ -1,3 +1,4 @@
+import random
 import ./office { Team, Walkway, Zone }
 import ./office_file
 import ./pair_table { PairTable }
@@ -103,4 +104,21 @@ test "a layout that stays broken loses its small moves too, but only with a leas
   expect trimmed(floor, max_moved: 6, min_saving: 0, [0, 2, 0, 2]) == [0, 2, 0, 2]
   expect trimmed(floor, max_moved: 6, min_saving: 50, [0, 2, 0, 2]) == [0, 1, 0, 2]
   expect trimmed(floor, max_moved: 6, min_saving: 51, [0, 2, 0, 2]) == [0, 1, 2, 2]
+}
+
+// The layouts are drawn at random, so many break a rule, and some are mended by leaving moves out.
+test "a least saving only leaves more moves out of the layout that a run without it has" {
+  for seed in 0..300 {
+    office = samples.random_office(u64(seed), zone_count: 4, team_count: 6)
+    floor = measured(samples.with_random_needs(office, u64(seed), count: seed % 2))
+    today = office.today()
+    var rng = random.new(u64(seed))
+    for _ in 0..20 {
+      proposed = today.map(zone => if rng.chance(0.5) { zone } else { Size(rng.below(4)) })
+      without = trimmed(floor, max_moved: 36, min_saving: 0, proposed)
+      layout = trimmed(floor, max_moved: 36, min_saving: rng.between(1, 200), proposed)
+      for team, zone in layout { expect zone == without[team] or zone == today[team] }
+      expect floor.recount(layout).keeps_rules(36) or not floor.recount(without).keeps_rules(36)
+    }
+  }
 }

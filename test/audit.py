@@ -148,8 +148,8 @@ def distances(office):
     return meters
 
 
-def walking(office, seats):
-    meters = distances(office)
+def walking(office, seats, meters=None):
+    meters = meters or distances(office)
     return sum(
         contact["trips"] * meters[tuple(seats[team] for team in contact["between"])]
         for contact in office["contacts"]
@@ -239,6 +239,18 @@ def verdict(office, seats):
     return f"broken: needs {unmet[0]}" if unmet else "kept"
 
 
+def moves_to_leave_out(office, seats, min_saving):
+    """Each team, and each two, that could stay with the rules kept, and that save too little."""
+    meters = distances(office)
+    planned = walking(office, seats, meters)
+    movers = [team for team in office["teams"] if seats[team["name"]] != team["zone"]]
+    for teams in [*combinations(movers, 1), *combinations(movers, 2)]:
+        staying = seats | {team["name"]: team["zone"] for team in teams}
+        saving = walking(office, staying, meters) - planned
+        if saving < max(min_saving * people(teams), 1) and verdict(office, staying) == "kept":
+            yield teams
+
+
 def expected_plan(office, seats):
     """The cells of the seating plan for a layout."""
     rows = []
@@ -282,11 +294,12 @@ def seats_in(rows):
     return seats
 
 
-def audit(office, max_moved, steps, swaps=20_000):
+def audit(office, max_moved, steps, swaps=20_000, min_saving=0):
     """Returns the layouts' scores, and the name of the accepted one, if there is one."""
     with open("office.json", "w") as file:
         json.dump(office, file)
     options = ["--max-moved", str(max_moved), "--steps", str(steps), "--swaps", str(swaps)]
+    options += ["--min-saving", str(min_saving)] if min_saving else []
     command = [os.environ["PROGRAM"], "office.json", *options]
     run = subprocess.run(command, capture_output=True, text=True)
     comparison, *presented = run.stdout.split("\n\n")
@@ -314,6 +327,7 @@ def audit(office, max_moved, steps, swaps=20_000):
     assert rows == expected_plan(office, seats)
     assert verdict(office, seats) == "kept"
     assert needs is None or needs == expected_needs(office, [today, seats])
+    assert not min_saving or not list(moves_to_leave_out(office, seats, min_saving))
 
     # The movers go by the last column, so that's where the people moved are counted.
     moved = sum(int(size) for _, _, _, size, origin in rows if origin)
@@ -333,59 +347,60 @@ def audit_large(office, max_moved):
     assert scores["Tabu search"].walking < 0.9 * scores["Random swaps"].walking, scores
 
 
-audit_large(grid_office(side=10, spare_desks=range(5)), max_moved=700)
-audit_large(grid_office(side=7, spare_desks=[0]), max_moved=400)  # Every desk is taken.
-audit_large(grid_office(side=7, spare_desks=range(-2, 6)), max_moved=300)  # Some are overfull.
+if __name__ == "__main__":
+    audit_large(grid_office(side=10, spare_desks=range(5)), max_moved=700)
+    audit_large(grid_office(side=7, spare_desks=[0]), max_moved=400)  # Every desk is taken.
+    audit_large(grid_office(side=7, spare_desks=range(-2, 6)), max_moved=300)  # Some are overfull.
 
-# There are more people than desks, so no plan exists.
-assert audit(grid_office(side=5, spare_desks=[-1, 0]), max_moved=999, steps=300)[1] is None
+    # There are more people than desks, so no plan exists.
+    assert audit(grid_office(side=5, spare_desks=[-1, 0]), max_moved=999, steps=300)[1] is None
 
-# With no steps the tabu search stays put, which lets the random swaps win.
-outcomes = {
-    audit(small_office(seed), max_moved=seed % 12, steps=steps, swaps=100)[1]
-    for seed, steps in product(range(30), [0, 200])
-}
-assert outcomes == {"Today", "Tabu search", "Random swaps", None}, outcomes
+    # With no steps the tabu search stays put, which lets the random swaps win.
+    outcomes = {
+        audit(small_office(seed), max_moved=seed % 12, steps=steps, swaps=100)[1]
+        for seed, steps in product(range(30), [0, 200])
+    }
+    assert outcomes == {"Today", "Tabu search", "Random swaps", None}, outcomes
 
-# A floor with no spare desk has a plan that moves three teams. A higher limit mustn't lose it.
-full = grid_office(side=4, spare_desks=[0], seed=30)
-for limit in misplace(full, count=3, seed=30), people(full["teams"]):
-    assert audit(full, limit, steps=3000, swaps=0)[1], f"no plan if {limit} people may move"
+    # A floor with no spare desk has a plan that moves three teams. A higher limit mustn't lose it.
+    full = grid_office(side=4, spare_desks=[0], seed=30)
+    for limit in misplace(full, count=3, seed=30), people(full["teams"]):
+        assert audit(full, limit, steps=3000, swaps=0)[1], f"no plan if {limit} people may move"
 
-# Each of these floors is made from a layout that keeps the rules, so each has a plan.
-missed = []
-for seed in range(24):
-    full = grid_office(side=4, spare_desks=[0], seed=seed)
-    del full["contacts"][[15, 48, 96][seed % 3] :]
-    misplace(full, count=[4, 8][seed % 2], seed=seed)
-    if not audit(full, people(full["teams"]), steps=5000, swaps=0)[1]:
-        missed.append(seed)
-assert not missed, f"no plan for the seeds {missed}"
+    # Each of these floors is made from a layout that keeps the rules, so each has a plan.
+    missed = []
+    for seed in range(24):
+        full = grid_office(side=4, spare_desks=[0], seed=seed)
+        del full["contacts"][[15, 48, 96][seed % 3] :]
+        misplace(full, count=[4, 8][seed % 2], seed=seed)
+        if not audit(full, people(full["teams"]), steps=5000, swaps=0)[1]:
+            missed.append(seed)
+    assert not missed, f"no plan for the seeds {missed}"
 
-# So has a floor whose 300 teams are all new, and it takes a step to seat each of them.
-new = grid_office(side=10, spare_desks=range(3))
-new["zones"].append({"name": "Lobby", "desks": 0})
-new["walkways"].append({"between": ["Lobby", "Zone 0"], "meters": 5})
-for team in new["teams"]:
-    team["zone"] = "Lobby"
-assert audit(new, people(new["teams"]), steps=1000, swaps=0)[1]
+    # So has a floor whose 300 teams are all new, and it takes a step to seat each of them.
+    new = grid_office(side=10, spare_desks=range(3))
+    new["zones"].append({"name": "Lobby", "desks": 0})
+    new["walkways"].append({"between": ["Lobby", "Zone 0"], "meters": 5})
+    for team in new["teams"]:
+        team["zone"] = "Lobby"
+    assert audit(new, people(new["teams"]), steps=1000, swaps=0)[1]
 
-# Small offices with a few needs, or an empty list of them.
-outcomes = set()
-for seed, steps in product(range(30), [0, 200]):
-    small, rng = small_office(seed), random.Random(-seed)
-    small["needs"] = [random_need(small, rng) for _ in range(seed % 4)]
-    outcomes.add(audit(small, max_moved=seed % 17, steps=steps, swaps=100)[1])
-assert outcomes >= {"Tabu search", "Random swaps", None}, outcomes
+    # Small offices with a few needs, or an empty list of them.
+    outcomes = set()
+    for seed, steps in product(range(30), [0, 200]):
+        small, rng = small_office(seed), random.Random(-seed)
+        small["needs"] = [random_need(small, rng) for _ in range(seed % 4)]
+        outcomes.add(audit(small, max_moved=seed % 17, steps=steps, swaps=100)[1])
+    assert outcomes >= {"Tabu search", "Random swaps", None}, outcomes
 
-# Today breaks a dozen needs among 108 teams, or five groups among 95 can only move together.
-for seed in range(4):
-    needy = grid_office(side=6, spare_desks=range(1 + seed), seed=seed)
-    tied = grid_office(side=5, spare_desks=range(1 + seed), seed=seed)
-    planted = [
-        (needy, plant_needs(needy, broken=12, kept=20, seed=seed)),
-        (tied, plant_groups(tied, seed)),
-    ]
-    for office, enough in planted:
-        for limit in enough, people(office["teams"]):
-            assert audit(office, limit, steps=2000, swaps=0)[1], f"no plan for {seed}, {limit}"
+    # Today breaks a dozen needs among 108 teams, or five groups among 95 can only move together.
+    for seed in range(4):
+        needy = grid_office(side=6, spare_desks=range(1 + seed), seed=seed)
+        tied = grid_office(side=5, spare_desks=range(1 + seed), seed=seed)
+        planted = [
+            (needy, plant_needs(needy, broken=12, kept=20, seed=seed)),
+            (tied, plant_groups(tied, seed)),
+        ]
+        for office, enough in planted:
+            for limit in enough, people(office["teams"]):
+                assert audit(office, limit, steps=2000, swaps=0)[1], f"no plan for {seed}, {limit}"
