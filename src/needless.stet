@@ -4,6 +4,8 @@
 //
 // A layout that breaks a rule is shown too. With a `min_saving`, it loses such moves as well,
 // unless it would then be further from keeping the rules.
+part proofs/needless
+
 import ./office { Office }
 import ./plan { is_allowed }
 import ./score as scoring { Floor, Score, deskless, moved, pair_total, unmet }
@@ -113,6 +115,10 @@ fn try_staying(edit tally: Tally, max_moved: Size, min_saving: Size, a: Size) ->
   require a < tally.layout.size
   claim identical(tally.floor, old tally.floor)
   claim is_trimmed_from(tally.floor, max_moved, min_saving, tally.layout, old tally.layout)
+  claim if result {
+    not has_none(tally.floor, max_moved, min_saving, old tally.layout)
+  }
+
   claim if not result {
     tally.layout == old tally.layout and every b in 0..tally.layout.size {
       not could_stay(tally.floor, max_moved, min_saving, tally.layout, a, b)
@@ -124,16 +130,14 @@ fn try_staying(edit tally: Tally, max_moved: Size, min_saving: Size, a: Size) ->
   if proposed == today { return false }
 
   moving = tally.score()
+  spec before = tally.layout
   tally.move(a, today)
   for b in 0..tally.layout.size {
     other_today = tally.floor.office.teams[b].today
     if b != a and tally.layout[b] == other_today { continue }
     score = if b == a { tally.score() } else { tally.score_after_move(b, other_today) }
-    proof plan.score_tells_what_is_allowed(
-      tally.floor,
-      undone(tally.floor.office, tally.layout, b),
-      score,
-      max_moved,
+    proof scores_tell_who_could_stay(
+      tally.floor, max_moved, min_saving, before, a, b, moving, score,
     )
     if should_stay(moving, score, max_moved, min_saving) {
       tally.move(b, other_today)
@@ -149,12 +153,20 @@ fn try_staying(edit tally: Tally, max_moved: Size, min_saving: Size, a: Size) ->
 fn try_any_alone(edit tally: Tally, max_moved: Size, min_saving: Size) -> Bool {
   claim identical(tally.floor, old tally.floor)
   claim is_trimmed_from(tally.floor, max_moved, min_saving, tally.layout, old tally.layout)
+  claim if result {
+    not has_none(tally.floor, max_moved, min_saving, old tally.layout)
+  }
+
   claim if not result { tally.layout == old tally.layout }
 
   for team in 0..tally.layout.size {
     today = tally.floor.office.teams[team].today
     if tally.layout[team] == today { continue }
-    if should_stay(tally.score(), tally.score_after_move(team, today), max_moved, min_saving) {
+    (moving, staying) = (tally.score(), tally.score_after_move(team, today))
+    proof scores_tell_who_could_stay(
+      tally.floor, max_moved, min_saving, tally.layout, team, team, moving, staying,
+    )
+    if should_stay(moving, staying, max_moved, min_saving) {
       tally.move(team, today)
       return true
     }
@@ -168,6 +180,9 @@ fn settle(edit tally: Tally, max_moved: Size, min_saving: Size) {
   claim identical(tally.floor, old tally.floor)
   claim has_none(tally.floor, max_moved, min_saving, tally.layout)
   claim is_trimmed_from(tally.floor, max_moved, min_saving, tally.layout, old tally.layout)
+  claim if has_none(tally.floor, max_moved, min_saving, old tally.layout) {
+    tally.layout == old tally.layout
+  }
 
   spec floor = tally.floor
   spec proposed = tally.layout
@@ -176,6 +191,7 @@ fn settle(edit tally: Tally, max_moved: Size, min_saving: Size) {
   loop {
     // Each move that's left out saves too little, so any number of them do together.
     invariant is_trimmed_from(floor, max_moved, min_saving, tally.layout, proposed)
+    invariant if has_none(floor, max_moved, min_saving, proposed) { tally.layout == proposed }
 
     var is_settled = true
     for team in 0..tally.layout.size {
@@ -204,6 +220,9 @@ pub fn trimmed(floor: Floor, max_moved: Size, min_saving: Size, proposed: [Size]
   require floor.office.seats_every_team(proposed)
   claim has_none(floor, max_moved, min_saving, result)
     and is_trimmed_from(floor, max_moved, min_saving, result, proposed)
+
+  // A layout whose moves all save enough loses none of them.
+  claim if has_none(floor, max_moved, min_saving, proposed) { result == proposed }
 
   var tally = Tally(floor)
   for team, zone in proposed {

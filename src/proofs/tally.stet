@@ -42,7 +42,7 @@ proof fn deskless_after_move(office: Office, layout: [Size], team: Size, to: Siz
 }
 
 // A team's people count as moved just while they're away from today's zone.
-proof fn moved_after_move(office: Office, layout: [Size], team: Size, to: Size, count: Int) {
+pub proof fn moved_after_move(office: Office, layout: [Size], team: Size, to: Size, count: Int) {
   require team < layout.size, layout.size == office.teams.size, 0 <= count <= layout.size
 
   spec mover = office.teams[team]
