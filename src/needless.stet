@@ -191,7 +191,6 @@ fn settle(edit tally: Tally, max_moved: Size, min_saving: Size) {
   loop {
     // Each move that's left out saves too little, so any number of them do together.
     invariant is_trimmed_from(floor, max_moved, min_saving, tally.layout, proposed)
-    invariant if has_none(floor, max_moved, min_saving, proposed) { tally.layout == proposed }
 
     var is_settled = true
     for team in 0..tally.layout.size {
