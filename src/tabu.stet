@@ -2,6 +2,10 @@
 // then briefly forbids a team to go back to the zone that it left. Now and then it also moves a
 // group of teams that needs tie together.
 //
+// A team with few contacts always has a cheap move, so such teams could take up every step, while
+// those that matter never leave a poor layout. So the search is also *shaken*: some teams that
+// share a zone are sent to another, whatever that costs, and the next steps make the best of it.
+//
 // On a full floor there's often no way from one good layout to another that keeps the rules at
 // every step. So the search may break them, at a price, but remembers only layouts that keep them.
 part proofs/tabu
@@ -14,6 +18,9 @@ import ./tally { Tally }
 
 // By then a broken rule's price has long outweighed any walking, so waiting more seldom helps.
 const max_steps_astray = 200
+
+const steps_between_shakes = 10
+const steps_held = 5  // how long shaken teams stay where they're sent, so that others can follow
 
 // What breaking each rule costs, in meters a week for each clash, person or need.
 data Prices {
@@ -97,6 +104,7 @@ type Search {
   tabu_until: List<List<Int>>,  // by team and zone, the step at which the team may go back there
   ties: List<Tie>,
   next_gathering: Int = 0,  // the step at which some tied teams next try moving together
+  stuck_since: Int = 0,     // the step of the latest record, or of a shake for want of one
   best: Record? = none,
 }
   claim if @best is some(record) {
@@ -150,13 +158,17 @@ fn Search.remember(edit self) {
 
   score = @tally.score()
   proof plan.score_tells_what_is_allowed(@tally.floor, @tally.layout, score, @max_moved)
-  if @is_record(score) { @best = Record { layout: @tally.layout, score } }
+  if @is_record(score) {
+    @best = Record { layout: @tally.layout, score }
+    @stuck_since = @steps_taken
+  }
 }
 
 fn Search.is_tabu(self, team: Size, zone: Size) -> Bool { @steps_taken < @tabu_until[team][zone] }
 
 // A change that sets a record comes before all others, even if it's tabu. Records are ranked by
-// their scores, since a cost is rounded, and leaves out the people moved within the limit.
+// their scores, since a cost is rounded. It also leaves out the people moved within the limit, so
+// they settle a tie, which draws teams with no contacts back to today's zones.
 fn Search.consider(
   self,
   edit chosen: Choice?,
@@ -177,7 +189,7 @@ fn Search.consider(
     wins = if rival.is_record {
       is_record and is_better(score, rival.score)
     } else {
-      is_record or cost < rival.cost
+      is_record or cost < rival.cost or (cost == rival.cost and score.moved < rival.score.moved)
     }
 
     if not wins { return }
@@ -318,6 +330,62 @@ fn Search.go_back(edit self) {
   }
 }
 
+// Draws a team, and any number of the others in its zone.
+fn Search.draw_group(edit self) -> List<Size> {
+  leader = @rng.below(@tally.layout.size)
+  share = @rng.float()
+  var group = List<Size>()
+  for team, zone in @tally.layout {
+    if team == leader or (zone == @tally.layout[leader] and @rng.chance(share)) { group.push(team) }
+  }
+
+  group
+}
+
+// Draws a zone that has desks.
+fn Search.draw_zone(edit self, except: Size) -> Size? {
+  var others = List<Size>()
+  for number, zone in @tally.floor.office.zones {
+    if number != except and zone.desks > 0 { others.push(number) }
+  }
+
+  @rng.choice(others)
+}
+
+// A large office can go long between records and still be getting somewhere.
+fn Search.is_stuck(self) -> Bool {
+  teams = @tally.layout.size
+  @steps_taken - @stuck_since >= teams * teams / 2
+}
+
+// Sends a group to a zone, both drawn at random. An overfull zone takes long to mend on a full
+// floor, so it only makes one if the search is stuck, and then it starts from the best layout.
+fn Search.shake(edit self) {
+  proved require @has_matched(@tally.layout), @has_matched(@tally.floor.office.today())
+  claim @has_matched(@tally.layout)
+
+  if @tally.layout.is_empty() or @best is none { return }
+
+  is_stuck = @is_stuck()
+  if is_stuck {
+    @stuck_since = @steps_taken
+    @go_back()
+  }
+
+  group = @draw_group()
+  office = @tally.floor.office
+  zone = @draw_zone(except: @tally.layout[group[0]]) else return
+  people = office.people_in(@tally.layout, zone) + group.sum(team => office.teams[team].people)
+  if people > office.zones[zone].desks and not is_stuck { return }
+
+  for team in group {
+    @tally.move(team, zone)
+    for edit until in @tabu_until[team] { until = max(until, @steps_taken + 1 + steps_held) }
+  }
+
+  @remember()
+}
+
 fn Search.step(edit self) {
   proved require @has_matched(@tally.layout), @has_matched(@tally.floor.office.today())
   claim @has_matched(@tally.layout) and @has_matched_around(old @tally.layout)
@@ -341,6 +409,7 @@ fn Search.step(edit self) {
   @prices.adjust_needs(@tally, edit @rng)
   @steps_taken += 1
   @steps_astray = if @tally.score().keeps_rules(@max_moved) { 0 } else { @steps_astray + 1 }
+  if @steps_taken % steps_between_shakes == 0 { @shake() }
   if @steps_astray == @patience() { @go_back() }
 }
 

@@ -182,9 +182,9 @@ test "adding teams that make few trips, on new desks, doesn't spoil the plan" {
   seed = u64(each(0..20))
   (count, trips) = each((4, 0), (4, 1), (20, 0))
   sample = roomy_office(seed, zone_count: 8, team_count: 8)
-  without = search(measured(sample), max_moved: 999, steps: 20_000, seed: 1).layout
+  without = search(measured(sample), max_moved: 999, steps: 4000, seed: 1).layout
   floor = measured(with_loners(sample, seed, count, trips))
   spared = floor.recount(without + floor.office.today()[8..])
-  expect found(floor, max_moved: 999, steps: 20_000) is some(score)
+  expect found(floor, max_moved: 999, steps: 4000) is some(score)
     and score.walking <= spared.walking
 }
