@@ -899,3 +899,56 @@ test "teams with no contacts don't make the plan move more people" with scenario
     expect plan_for(office, "--max-moved 28 --swaps 0") == CommandResult { stdout }
   })
 }
+
+// T2 has to go to B, so T3 has to leave for A, where there's only room once T1 has gone too.
+const tight_office = `
+  {
+    "zones": [
+      {"name": "A", "desks": 29}, {"name": "B", "desks": 26}, {"name": "C", "desks": 15},
+      {"name": "D", "desks": 24}
+    ],
+    "walkways": [
+      {"between": ["A", "B"], "meters": 16}, {"between": ["C", "D"], "meters": 9},
+      {"between": ["A", "C"], "meters": 22}, {"between": ["B", "D"], "meters": 19}
+    ],
+    "borders": [],
+    "teams": [
+      {"name": "T0", "people": 5, "zone": "A"}, {"name": "T1", "people": 10, "zone": "A"},
+      {"name": "T2", "people": 7, "zone": "A"}, {"name": "T3", "people": 20, "zone": "B"},
+      {"name": "T4", "people": 4, "zone": "B"}, {"name": "T5", "people": 7, "zone": "C"},
+      {"name": "T6", "people": 10, "zone": "D"}, {"name": "T7", "people": 10, "zone": "D"}
+    ],
+    "contacts": [{"between": ["T1", "T5"], "trips": 5}],
+    "needs": [{"team": "T2", "only_in": ["B"]}]
+  }
+  `
+
+test "a small office gets its plan of three moves, at a tight limit" with scenarios {
+  stdout = """
+    Layout        Meters a week  People moved  Rules
+    Today                   110             0  broken: needs T2 only in B
+    Tabu search             140            37  kept
+    Random swaps            110             0  broken: needs T2 only in B
+
+    Accepted: Tabu search
+    People moved: 37 of 73 (at most 37 allowed)
+
+    Zone  Desks used  Team  People  Moves from
+    A       25 of 29  T0         5
+                      T3        20  B
+    B       21 of 26  T1        10  A
+                      T2         7  A
+                      T4         4
+    C        7 of 15  T5         7
+    D       20 of 24  T6        10
+                      T7        10
+
+    Need          Today       Plan
+    T2 only in B  A (broken)  B
+
+    """
+  with_tool(() => {
+    expect plan_for(tight_office, "--max-moved 37 --swaps 0") == CommandResult { stdout }
+    expect plan_for(tight_office, "--max-moved 46 --swaps 0").exit_code == 0
+  })
+}
