@@ -188,3 +188,61 @@ test "adding teams that make few trips, on new desks, doesn't spoil the plan" {
   expect found(floor, max_moved: 999, steps: 4000) is some(score)
     and score.walking <= spared.walking
 }
+
+// Teams of very different sizes, with few contacts or spare desks.
+fn snug_office(seed: u64, zone_count: Size, team_count: Size) -> Office {
+  var sample = random_office(seed, zone_count, team_count), rng = random.new(~seed)
+  sample.trips = PairTable(team_count)
+  for number, edit team in sample.teams {
+    team.people = if rng.chance(0.5) { rng.between(1, 10) } else { rng.between(3, 20) }
+    team.noise = :normal
+    if number > 0 and rng.chance(0.2) {
+      sample.trips.set(number, rng.below(number), rng.between(1, 50))
+    }
+  }
+
+  seated = List.filled_by(zone_count, zone => sample.people_in(sample.today(), zone))
+  for number, edit zone in sample.zones { zone.desks = seated[number] + rng.between(0, 8) }
+  sample
+}
+
+// Sends team 0 to a zone, and tries every two further moves. Returns the fewest people moved by
+// those that keep the rules.
+fn tightest_limit(floor: Floor, zone: Size) -> Int? {
+  var tally = Tally(floor), scores = List<Score>()
+  today = floor.office.today()
+  zones = floor.office.zones.size
+  tally.move(0, zone)
+  for a in 1..today.size {
+    for to in 0..zones {
+      tally.move(a, to)
+      scores.push(tally.score())
+      for b in 1..a {
+        for other in 0..zones {
+          if other != today[b] { scores.push(tally.score_after_move(b, other)) }
+        }
+      }
+    }
+
+    tally.move(a, today[a])
+  }
+
+  scores.filter(score => score.keeps_rules(score.moved)).map(score => score.moved).min()
+}
+
+// Few offices are hard, so this draws many, and stops each search at its first plan.
+test "finds a plan for each small office that three moves would mend, at the tightest limit" {
+  var missed = List<Int>()
+  for seed in 0..2000 {
+    var sample = snug_office(u64(seed), zone_count: 6, team_count: 8 + seed % 6)
+    zone: Size = (sample.teams[0].today + 1) % 6
+    sample.needs.push(:only_in(0, Set.of([zone])))
+    floor = measured(sample)
+    max_moved = tightest_limit(floor, zone) else continue
+    var state = Search(floor, max_moved, seed: 1)
+    while state.best is none and state.steps_taken < 5000 { state.step() }
+    if state.best is none { missed.push(seed) }
+  }
+
+  expect missed == []
+}
