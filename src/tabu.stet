@@ -352,24 +352,25 @@ fn Search.draw_zone(edit self, except: Size) -> Size? {
   @rng.choice(others)
 }
 
-// A large office can go long between records and still be getting somewhere.
+// Mending today's layout may take a step for each team. After that, a large office can go far
+// longer between records and still be getting somewhere.
 fn Search.is_stuck(self) -> Bool {
   teams = @tally.layout.size
-  @steps_taken - @stuck_since >= teams * teams / 2
+  @steps_taken - @stuck_since >= if @best is none { teams } else { teams * teams / 2 }
 }
 
 // Sends a group to a zone, both drawn at random. An overfull zone takes long to mend on a full
-// floor, so it only makes one if the search is stuck, and then it starts from the best layout.
+// floor, so it only makes one if the search is stuck, and then from its best layout, if any.
 fn Search.shake(edit self) {
   proved require @has_matched(@tally.layout), @has_matched(@tally.floor.office.today())
   claim @has_matched(@tally.layout)
 
-  if @tally.layout.is_empty() or @best is none { return }
+  if @tally.layout.is_empty() { return }
 
   is_stuck = @is_stuck()
   if is_stuck {
     @stuck_since = @steps_taken
-    @go_back()
+    if @best is not none { @go_back() }
   }
 
   group = @draw_group()
@@ -386,7 +387,7 @@ fn Search.shake(edit self) {
   @remember()
 }
 
-fn Search.step(edit self) {
+fn Search.step(edit self, may_shake: Bool = true) {
   proved require @has_matched(@tally.layout), @has_matched(@tally.floor.office.today())
   claim @has_matched(@tally.layout) and @has_matched_around(old @tally.layout)
 
@@ -409,7 +410,7 @@ fn Search.step(edit self) {
   @prices.adjust_needs(@tally, edit @rng)
   @steps_taken += 1
   @steps_astray = if @tally.score().keeps_rules(@max_moved) { 0 } else { @steps_astray + 1 }
-  if @steps_taken % steps_between_shakes == 0 { @shake() }
+  if may_shake and @steps_taken % steps_between_shakes == 0 { @shake() }
   if @steps_astray == @patience() { @go_back() }
 }
 
@@ -462,7 +463,9 @@ pub fn search(floor: Floor, max_moved: Size, steps: Size, seed: u64) -> Found {
     invariant every start in starts { state.has_matched_around(start) }
 
     starts = proof_only(starts + [state.tally.layout])
-    state.step()
+
+    // The last layout may be shown, so it has to have had time to recover from a shake.
+    state.step(may_shake: steps - taken > steps_between_shakes)
   }
 
   Found { layout: state.best?.layout else state.tally.layout, starts }

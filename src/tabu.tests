@@ -246,3 +246,10 @@ test "finds a plan for each small office that three moves would mend, at the tig
 
   expect missed == []
 }
+
+test "a search that finds no plan doesn't end on a layout that it has just shaken" {
+  floor = samples.row_floor_with(`{"team": "Legal", "never_in": ["West", "Middle", "East"]}`)
+  var state = Search(floor, max_moved: 12, seed: 1)
+  for _ in 0..steps_between_shakes { state.step(may_shake: false) }
+  expect search(floor, max_moved: 12, steps_between_shakes, seed: 1).layout == state.tally.layout
+}
