@@ -3,6 +3,9 @@ import server/scenarios { CommandResult, run_command, write_file }
 import ./old_module { Seating }
 import ./samples { row_office, row_office_with }
 
+const no_reason =
+  "; the search may have missed one, so try another --seed or a higher --max-moved\n"
+
 fn with_tool(scene: fn()) { scenarios.run(main, autostart: false, scene) }
 
 fn plan_for(office: Str, options: Str) -> CommandResult {
@@ -64,7 +67,7 @@ test "says what's broken, and shows no plan, if it finds none" with scenarios {
     expect crowded.exit_code == 1 and not crowded.stdout.contains("Accepted")
     expect crowded.stdout.contains("broken: West has 4 people and 1 desk\n")
     expect crowded.stderr
-      == "neighbors: found no plan that keeps the rules and moves at most 12 people\n"
+      == "neighbors: found no plan that keeps the rules and moves at most 12 people{no_reason}"
 
     noisy = plan_for(
       row_office.replace(`"zone": "West"`, `"zone": "Middle"`).replace(`"desks": 4`, `"desks": 7`),
@@ -515,7 +518,7 @@ test "needs that contradict each other just leave no plan" with scenarios {
     outcome = plan_for(row_office_with(needs), "--max-moved 12")
     expect outcome.exit_code == 1
     expect outcome.stderr
-      == "neighbors: found no plan that keeps the rules and moves at most 12 people\n"
+      == "neighbors: found no plan that keeps the rules and moves at most 12 people{no_reason}"
   })
 }
 
@@ -950,5 +953,23 @@ test "a small office gets its plan of three moves, at a tight limit" with scenar
   with_tool(() => {
     expect plan_for(tight_office, "--max-moved 37 --swaps 0") == CommandResult { stdout }
     expect plan_for(tight_office, "--max-moved 46 --swaps 0").exit_code == 0
+  })
+}
+
+test "with no plan and no reason, it says that the search may have missed one" with scenarios {
+  stdout = """
+    Layout        Meters a week  People moved  Rules
+    Today                   110             0  broken: needs T2 only in B
+    Tabu search             110             0  broken: needs T2 only in B
+    Random swaps            110             0  broken: needs T2 only in B
+
+    Need          Today
+    T2 only in B  A (broken)
+
+    """
+  stderr = "neighbors: found no plan that keeps the rules and moves at most 36 people{no_reason}"
+  with_tool(() => {
+    expect plan_for(tight_office, "--max-moved 36 --steps 0 --swaps 0")
+      == CommandResult { exit_code: 1, stdout, stderr }
   })
 }

@@ -217,7 +217,9 @@ def reason_for_no_plan(office, max_moved):
             return f"; no zone that {team['name']} may use seats {team['people']:,}"
         if team["zone"] not in usable:
             leaving += team["people"]
-    return f"; the needs move at least {leaving:,}" if leaving > max_moved else ""
+    if leaving > max_moved:
+        return f"; the needs move at least {leaving:,}"
+    return "; the search may have missed one, so try another --seed or a higher --max-moved"
 
 
 def verdict(office, seats):
