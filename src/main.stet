@@ -133,8 +133,9 @@ fn main() -> u8 {
     return match failure {
       NoPlan(e) => {
         limit = options.max_moved.with_noun("person", "people")
-        ending: Text = if e.reason is some(reason) { "; {reason}" } else { "" }
-        stop(1, "found no plan that keeps the rules and moves at most {limit}{ending}")
+        ending = e.reason
+          else "the search may have missed one, so try another --seed or a higher --max-moved"
+        stop(1, "found no plan that keeps the rules and moves at most {limit}; {ending}")
       }
       io.Error(e) => stop(2, "{e}")
       office_file.InvalidOffice(e) => stop(2, e.message)
