@@ -973,3 +973,92 @@ test "with no plan and no reason, it says that the search may have missed one" w
       == CommandResult { exit_code: 1, stdout, stderr }
   })
 }
+
+// Data, Legal and Sales can only move, or stay, all together. That saves 20 meters a person.
+const ring_office = `
+  {
+    "zones": [
+      {"name": "North", "desks": 11}, {"name": "South", "desks": 11}, {"name": "Annex", "desks": 11}
+    ],
+    "walkways": [
+      {"between": ["North", "South"], "meters": 10}, {"between": ["South", "Annex"], "meters": 10},
+      {"between": ["North", "Annex"], "meters": 10}
+    ],
+    "borders": [],
+    "teams": [
+      {"name": "Reception", "people": 1, "zone": "North"},
+      {"name": "Lab", "people": 1, "zone": "South"}, {"name": "Mail", "people": 1, "zone": "Annex"},
+      {"name": "Data", "people": 10, "zone": "North"},
+      {"name": "Legal", "people": 10, "zone": "South"},
+      {"name": "Sales", "people": 10, "zone": "Annex"}
+    ],
+    "contacts": [
+      {"between": ["Data", "Lab"], "trips": 20}, {"between": ["Legal", "Mail"], "trips": 20},
+      {"between": ["Sales", "Reception"], "trips": 20}
+    ],
+    "needs": [
+      {"team": "Reception", "only_in": ["North"]}, {"team": "Lab", "only_in": ["South"]},
+      {"team": "Mail", "only_in": ["Annex"]}
+    ]
+  }
+  `
+
+test "moves that save too little all together are all left out" with scenarios {
+  stdout = """
+    Layout        Meters a week  People moved  Rules
+    Today                   600             0  kept
+    Tabu search             600             0  kept
+    Random swaps            600             0  kept
+
+    Accepted: Today
+    People moved: 0 of 33 (at most 30 allowed)
+
+    Zone   Desks used  Team       People  Moves from
+    North    11 of 11  Reception       1
+                       Data           10
+    South    11 of 11  Lab             1
+                       Legal          10
+    Annex    11 of 11  Mail            1
+                       Sales          10
+
+    Need                     Today  Plan
+    Reception only in North  North  North
+    Lab only in South        South  South
+    Mail only in Annex       Annex  Annex
+
+    """
+  with_tool(() => {
+    expect plan_for(ring_office, "--max-moved 30 --swaps 0 --min-saving 21")
+      == CommandResult { stdout }
+  })
+}
+
+test "moves that save exactly enough all together are kept" with scenarios {
+  stdout = """
+    Layout        Meters a week  People moved  Rules
+    Today                   600             0  kept
+    Tabu search               0            30  kept
+    Random swaps            600             0  kept
+
+    Accepted: Tabu search
+    People moved: 30 of 33 (at most 30 allowed)
+
+    Zone   Desks used  Team       People  Moves from
+    North    11 of 11  Reception       1
+                       Sales          10  Annex
+    South    11 of 11  Lab             1
+                       Data           10  North
+    Annex    11 of 11  Mail            1
+                       Legal          10  South
+
+    Need                     Today  Plan
+    Reception only in North  North  North
+    Lab only in South        South  South
+    Mail only in Annex       Annex  Annex
+
+    """
+  with_tool(() => {
+    expect plan_for(ring_office, "--max-moved 30 --swaps 0 --min-saving 20")
+      == CommandResult { stdout }
+  })
+}
