@@ -85,6 +85,14 @@ fn run(options: Options) {
       and any office_file.parse(_) returned office { identical(office, comparison.floor.office) }
   }
 
+  // If today keeps the rules, the plan as a whole saves enough for each person that it moves.
+  claim before report.seating_plan(comparison, plan) {
+    today = comparison.today()
+    if today.breach is none {
+      today.score.walking - plan.score.walking >= options.min_saving * plan.score.moved
+    }
+  }
+
   claim if succeeds {
     any report.scores(_) returned scores {
       any report.seating_plan(_, _) returned plan {

@@ -310,6 +310,9 @@ def audit(office, max_moved, steps, swaps=20_000, min_saving=0):
     needs = presented.pop() if office.get("needs") else None
     today = seats_today(office)
     assert scores["Today"] == Score(walking(office, today), 0, verdict(office, today))
+    if scores["Today"].rules == "kept":
+        for score in scores.values():
+            assert scores["Today"].walking - score.walking >= min_saving * score.moved, scores
 
     allowed = [name for name, score in scores.items() if score.rules == "kept"]
     if not allowed:

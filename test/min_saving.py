@@ -24,6 +24,10 @@ for seed in range(20):
     counts.append(spared(small, 24, steps=200, min_saving=rng.choice([1, 50, 200, 2**56])))
 assert any(counts)
 
+# With no spare desk, few teams could stay alone or in pairs, so the whole layout has to be weighed.
+full = grid_office(side=4, spare_desks=[0])
+assert spared(full, max_moved=300, steps=1000, min_saving=1000) > 0
+
 # Today breaks six needs among 75 teams, so some moves are kept whatever they save.
 needy = grid_office(side=5, spare_desks=range(9))
 plant_needs(needy, broken=6, kept=10, seed=0)
