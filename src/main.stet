@@ -57,7 +57,7 @@ fn compare(floor: Floor, options: Options) -> Comparison {
 
   claim if succeeds {
     every candidate in result.candidates {
-      needless.has_none(floor, options.max_moved, options.min_saving, candidate.layout)
+      needless.is_settled(floor, options.max_moved, options.min_saving, candidate.layout)
     }
   }
 

@@ -1,6 +1,7 @@
 // A move is *needless* if the team could stay in today's zone, with every rule kept and no more
 // walking, or less than `min_saving` more for each of its people. Two teams can often only stay
-// together, on a full floor or if one follows the other, so pairs count too.
+// together, on a full floor or if one follows the other, so pairs count too. If today's layout
+// keeps the rules, the moves that are left are then weighed all together.
 //
 // A layout that breaks a rule is shown too. With a `min_saving`, it loses such moves as well,
 // unless it would then be further from keeping the rules.
@@ -75,6 +76,15 @@ pub spec fn has_none(floor: Floor, max_moved: Size, min_saving: Size, layout: [S
   }
 }
 
+// Says whether everyone could stay, since all the moves together save too little.
+spec fn could_all_stay(floor: Floor, max_moved: Size, min_saving: Size, layout: [Size]) -> Bool {
+  today = floor.office.today()
+  people = moved(floor.office, layout, layout.size)
+  layout != today
+    and is_allowed(floor, today, max_moved)
+    and is_too_little(walking(floor, today) - walking(floor, layout), people, min_saving)
+}
+
 // Says whether `layout` is `proposed` with some moves left out, which together saved too little.
 pub spec fn is_trimmed_from(
   floor: Floor,
@@ -95,7 +105,7 @@ pub spec fn is_trimmed_from(
         and is_too_little(walking(floor, layout) - walking(floor, proposed), spared, min_saving)))
 }
 
-// Decides by a layout's scores with one or two moves, and without them.
+// Decides by a layout's scores with some moves, and without them.
 fn should_stay(moving: Score, staying: Score, max_moved: Size, min_saving: Size) -> Bool {
   saving = staying.walking - moving.walking
   people = moving.moved - staying.moved
@@ -175,12 +185,36 @@ fn try_any_alone(edit tally: Tally, max_moved: Size, min_saving: Size) -> Bool {
   false
 }
 
+// Leaves every team in today's zone, if they could all stay.
+fn try_all_staying(edit tally: Tally, max_moved: Size, min_saving: Size) {
+  claim identical(tally.floor, old tally.floor)
+  claim is_trimmed_from(tally.floor, max_moved, min_saving, tally.layout, old tally.layout)
+  claim if could_all_stay(tally.floor, max_moved, min_saving, old tally.layout) {
+    tally.layout == tally.floor.office.today()
+  } else {
+    tally.layout == old tally.layout
+  }
+
+  today = tally.floor.office.today()
+  staying = tally.floor.recount(today)
+  proof plan.score_tells_what_is_allowed(tally.floor, today, staying, max_moved)
+  if staying.keeps_rules(max_moved) and should_stay(tally.score(), staying, max_moved, min_saving) {
+    tally.move_all(today)
+  }
+}
+
+// No move is left to leave out, whether alone, in a pair or with all the others.
+pub spec fn is_settled(floor: Floor, max_moved: Size, min_saving: Size, layout: [Size]) -> Bool {
+  has_none(floor, max_moved, min_saving, layout)
+    and not could_all_stay(floor, max_moved, min_saving, layout)
+}
+
 // Leaves moves out until there's none left to leave out.
 fn settle(edit tally: Tally, max_moved: Size, min_saving: Size) {
   claim identical(tally.floor, old tally.floor)
-  claim has_none(tally.floor, max_moved, min_saving, tally.layout)
+  claim is_settled(tally.floor, max_moved, min_saving, tally.layout)
   claim is_trimmed_from(tally.floor, max_moved, min_saving, tally.layout, old tally.layout)
-  claim if has_none(tally.floor, max_moved, min_saving, old tally.layout) {
+  claim if is_settled(tally.floor, max_moved, min_saving, old tally.layout) {
     tally.layout == old tally.layout
   }
 
@@ -192,9 +226,9 @@ fn settle(edit tally: Tally, max_moved: Size, min_saving: Size) {
     // Each move that's left out saves too little, so any number of them do together.
     invariant is_trimmed_from(floor, max_moved, min_saving, tally.layout, proposed)
 
-    var is_settled = true
+    var is_done = true
     for team in 0..tally.layout.size {
-      invariant if is_settled {
+      invariant if is_done {
         every a in 0..team {
           every b in 0..proposed.size {
             not could_stay(floor, max_moved, min_saving, tally.layout, a, b)
@@ -203,32 +237,28 @@ fn settle(edit tally: Tally, max_moved: Size, min_saving: Size) {
       }
 
       // Teams go alone first, or one that falls far short could take any good move with it.
-      while min_saving > 0 and try_any_alone(edit tally, max_moved, min_saving) {
-        is_settled = false
-      }
+      while min_saving > 0 and try_any_alone(edit tally, max_moved, min_saving) { is_done = false }
 
-      if try_staying(edit tally, max_moved, min_saving, team) { is_settled = false }
+      if try_staying(edit tally, max_moved, min_saving, team) { is_done = false }
     }
 
-    if is_settled { return }
+    if is_done { break }
   }
+
+  try_all_staying(edit tally, max_moved, min_saving)
 }
 
 // Returns a search's layout without its needless moves.
 pub fn trimmed(floor: Floor, max_moved: Size, min_saving: Size, proposed: [Size]) -> List<Size> {
   require floor.office.seats_every_team(proposed)
-  claim has_none(floor, max_moved, min_saving, result)
+  claim is_settled(floor, max_moved, min_saving, result)
     and is_trimmed_from(floor, max_moved, min_saving, result, proposed)
 
   // A layout whose moves all save enough loses none of them.
-  claim if has_none(floor, max_moved, min_saving, proposed) { result == proposed }
+  claim if is_settled(floor, max_moved, min_saving, proposed) { result == proposed }
 
   var tally = Tally(floor)
-  for team, zone in proposed {
-    invariant every done in 0..team { tally.layout[done] == proposed[done] }
-
-    tally.move(team, zone)
-  }
+  tally.move_all(proposed)
 
   // Moves that save nothing go first, before another team that stays can take back their desks.
   settle(edit tally, max_moved, min_saving: 0)

@@ -122,3 +122,15 @@ test "a least saving only leaves more moves out of the layout that a run without
     }
   }
 }
+
+// Teams 0, 1 and 2 fill the zones, and each moves one along, so no one or two of them could stay.
+// That saves 60 meters, or 10 for each person.
+test "the moves that are left are weighed all together, unless today breaks a rule" {
+  teams: List<(Size, Size)> = [(2, 0), (2, 1), (2, 2)]
+  floor = row_of([2, 2, 2], teams, [(0, 2, 6)])
+  expect trimmed(floor, max_moved: 6, min_saving: 10, [1, 2, 0]) == [1, 2, 0]
+  expect trimmed(floor, max_moved: 6, min_saving: 11, [1, 2, 0]) == [0, 1, 2]
+
+  broken = measured(Office { ..floor.office, needs: [:never_in(0, Set.of([Size(0)]))] })
+  expect trimmed(broken, max_moved: 6, min_saving: 11, [1, 2, 0]) == [1, 2, 0]
+}

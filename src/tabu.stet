@@ -322,12 +322,7 @@ fn Search.go_back(edit self) {
   claim @has_matched(@tally.layout)
 
   @steps_astray = 0
-  layout = @best?.layout else @tally.floor.office.today()
-  for team, zone in layout {
-    invariant every done in 0..team { @tally.layout[done] == layout[done] }
-
-    @tally.move(team, zone)
-  }
+  @tally.move_all(@best?.layout else @tally.floor.office.today())
 }
 
 // Draws a team, and any number of the others in its zone.

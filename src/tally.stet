@@ -132,3 +132,14 @@ pub fn Tally.move(edit self, team: Size, to: Size) {
   @moved = after.moved
   @layout[team] = to
 }
+
+pub fn Tally.move_all(edit self, layout: [Size]) {
+  require @floor.office.seats_every_team(layout)
+  claim @layout == layout and identical(@floor, old @floor)
+
+  for team, zone in layout {
+    invariant every done in 0..team { @layout[done] == layout[done] }
+
+    @move(team, zone)
+  }
+}
