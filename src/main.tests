@@ -1062,3 +1062,53 @@ test "moves that save exactly enough all together are kept" with scenarios {
       == CommandResult { stdout }
   })
 }
+
+// The random swaps move T1 to D, which saves 50 meters, and T3 to B, which adds 50.
+test "a move that adds walking doesn't take a good one with it" with scenarios {
+  option = each("", " --min-saving 1", " --min-saving 25")
+  office = `
+    {
+      "zones": [
+        {"name": "A", "desks": 20}, {"name": "B", "desks": 20}, {"name": "C", "desks": 20},
+        {"name": "D", "desks": 20}
+      ],
+      "walkways": [
+        {"between": ["A", "B"], "meters": 10}, {"between": ["B", "C"], "meters": 10},
+        {"between": ["C", "D"], "meters": 10}
+      ],
+      "borders": [],
+      "teams": [
+        {"name": "T0", "people": 2, "zone": "B"}, {"name": "T1", "people": 2, "zone": "A"},
+        {"name": "T2", "people": 2, "zone": "D"}, {"name": "T3", "people": 2, "zone": "C"},
+        {"name": "T4", "people": 2, "zone": "B"}, {"name": "T5", "people": 2, "zone": "B"}
+      ],
+      "contacts": [
+        {"between": ["T3", "T5"], "trips": 3}, {"between": ["T3", "T2"], "trips": 8},
+        {"between": ["T2", "T1"], "trips": 5}, {"between": ["T5", "T0"], "trips": 6}
+      ]
+    }
+    `
+  stdout = """
+    Layout        Meters a week  People moved  Rules
+    Today                   260             0  kept
+    Tabu search             260             0  kept
+    Random swaps             80             4  kept
+
+    Accepted: Random swaps
+    People moved: 4 of 12 (at most 12 allowed)
+
+    Zone  Desks used  Team  People  Moves from
+    A        0 of 20
+    B        6 of 20  T0         2
+                      T4         2
+                      T5         2
+    C        4 of 20  T2         2  D
+                      T3         2
+    D        2 of 20  T1         2  A
+
+    """
+  with_tool(() => {
+    expect plan_for(office, "--max-moved 12 --steps 0 --swaps 200{option}")
+      == CommandResult { stdout }
+  })
+}
