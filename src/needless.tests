@@ -134,3 +134,73 @@ test "the moves that are left are weighed all together, unless today breaks a ru
   broken = measured(Office { ..floor.office, needs: [:never_in(0, Set.of([Size(0)]))] })
   expect trimmed(broken, max_moved: 6, min_saving: 11, [1, 2, 0]) == [1, 2, 0]
 }
+
+// A slow model, for layouts that keep the rules. Returns the layout without some teams' moves, if
+// those may be left out.
+fn left_out(floor: Floor, min_saving: Size, layout: [Size], teams: [Size]) -> List<Size>? {
+  var staying = copy layout
+  for team in teams { staying[team] = floor.office.teams[team].today }
+  saving = floor.recount(staying).walking - floor.recount(layout).walking
+  enough = max(min_saving * teams.sum(team => floor.office.teams[team].people), 1)
+  if saving < enough and floor.recount(staying).keeps_rules(36) { staying } else { none }
+}
+
+// The layouts that can be left in the end, in each order that takes pairs only when it has to.
+fn endings(floor: Floor, min_saving: Size, proposed: [Size]) -> Set<List<Size>> {
+  var seen = Set<List<Size>>(), ended = Set<List<Size>>(), open: List<List<Size>> = [proposed]
+  while open.pop() is some(layout) {
+    if seen.has(layout) { continue }
+    seen.add(layout)
+
+    var movers = List<Size>()
+    for number, team in floor.office.teams {
+      if layout[number] != team.today { movers.push(number) }
+    }
+
+    var next = movers.filter_map(team => left_out(floor, min_saving, layout, [team]))
+    if next.is_empty() {
+      for at, a in movers {
+        next.append(movers[..at].filter_map(b => left_out(floor, min_saving, layout, [a, b])))
+      }
+    }
+
+    if next.is_empty() {
+      ended.add(left_out(floor, min_saving, layout, movers) else layout)
+    }
+
+    open.append(next)
+  }
+
+  ended
+}
+
+// Says whether `other` makes each move that `layout` does.
+fn is_within(office: Office, layout: [Size], other: [Size]) -> Bool {
+  for number, team in office.teams {
+    if layout[number] != team.today and layout[number] != other[number] { return false }
+  }
+
+  true
+}
+
+test "two moves are only left out together when no move can be left out by itself" {
+  for seed in 0..300 {
+    var office = samples.random_office(u64(seed), zone_count: 4, team_count: 6)
+    for edit zone in office.zones { zone.desks += seed % 8 }
+    floor = measured(office)
+    today = office.today()
+    var rng = random.new(u64(seed))
+    for _ in 0..50 {
+      proposed = today.map(_ => Size(rng.below(4)))
+      if not floor.recount(proposed).keeps_rules(36) { continue }
+      without = trimmed(floor, max_moved: 36, min_saving: 0, proposed)
+      expect endings(floor, min_saving: 0, proposed).has(without)
+
+      // The one exception is where that could keep a move that a run without the option leaves out.
+      min_saving: Size = rng.between(1, 60)
+      allowed = endings(floor, min_saving, proposed)
+      expect allowed.has(trimmed(floor, max_moved: 36, min_saving, proposed))
+        or allowed.any(layout => not is_within(floor.office, layout, without))
+    }
+  }
+}
