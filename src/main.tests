@@ -1063,9 +1063,10 @@ test "moves that save exactly enough all together are kept" with scenarios {
   })
 }
 
-// The random swaps move T1 to D, which saves 50 meters, and T3 to B, which adds 50.
+// The random swaps move T1 to D, which saves 50 meters, and T3 to B, which adds 50. Once T3 stays,
+// T1's move saves 30.
 test "a move that adds walking doesn't take a good one with it" with scenarios {
-  option = each("", " --min-saving 1", " --min-saving 25")
+  option = each("", " --min-saving 1", " --min-saving 15")
   office = `
     {
       "zones": [

@@ -70,6 +70,12 @@ spec fn could_stay(
     and is_too_little(walking(floor, staying) - walking(floor, layout), people, min_saving)
 }
 
+spec fn has_none_alone(floor: Floor, max_moved: Size, min_saving: Size, layout: [Size]) -> Bool {
+  every team in 0..layout.size {
+    not could_stay(floor, max_moved, min_saving, layout, team, team)
+  }
+}
+
 pub spec fn has_none(floor: Floor, max_moved: Size, min_saving: Size, layout: [Size]) -> Bool {
   every a in 0..layout.size {
     every b in 0..layout.size { not could_stay(floor, max_moved, min_saving, layout, a, b) }
@@ -119,10 +125,13 @@ fn should_stay(moving: Score, staying: Score, max_moved: Size, min_saving: Size)
     and staying.unmet <= moving.unmet
 }
 
-// Leaves a team in today's zone if it could stay there, alone or with one other team that then
-// stays too. Says whether it did.
-fn try_staying(edit tally: Tally, max_moved: Size, min_saving: Size, a: Size) -> Bool {
+// Leaves a team in today's zone if it could stay there with one other team, which then stays too.
+// Says whether it did.
+fn try_pair(edit tally: Tally, max_moved: Size, min_saving: Size, a: Size) -> Bool {
   require a < tally.layout.size
+
+  // Otherwise a move that falls far short could take any good move with it.
+  proved require has_none_alone(tally.floor, max_moved, min_saving, tally.layout)
   claim identical(tally.floor, old tally.floor)
   claim is_trimmed_from(tally.floor, max_moved, min_saving, tally.layout, old tally.layout)
   claim if result {
@@ -144,8 +153,8 @@ fn try_staying(edit tally: Tally, max_moved: Size, min_saving: Size, a: Size) ->
   tally.move(a, today)
   for b in 0..tally.layout.size {
     other_today = tally.floor.office.teams[b].today
-    if b != a and tally.layout[b] == other_today { continue }
-    score = if b == a { tally.score() } else { tally.score_after_move(b, other_today) }
+    if tally.layout[b] == other_today { continue }
+    score = tally.score_after_move(b, other_today)
     proof scores_tell_who_could_stay(
       tally.floor, max_moved, min_saving, before, a, b, moving, score,
     )
@@ -167,7 +176,10 @@ fn try_any_alone(edit tally: Tally, max_moved: Size, min_saving: Size) -> Bool {
     not has_none(tally.floor, max_moved, min_saving, old tally.layout)
   }
 
-  claim if not result { tally.layout == old tally.layout }
+  claim if not result {
+    tally.layout == old tally.layout
+      and has_none_alone(tally.floor, max_moved, min_saving, tally.layout)
+  }
 
   for team in 0..tally.layout.size {
     today = tally.floor.office.teams[team].today
@@ -236,16 +248,23 @@ fn settle(edit tally: Tally, max_moved: Size, min_saving: Size) {
         }
       }
 
-      // Teams go alone first, or one that falls far short could take any good move with it.
-      while min_saving > 0 and try_any_alone(edit tally, max_moved, min_saving) { is_done = false }
-
-      if try_staying(edit tally, max_moved, min_saving, team) { is_done = false }
+      while try_any_alone(edit tally, max_moved, min_saving) { is_done = false }
+      if try_pair(edit tally, max_moved, min_saving, team) { is_done = false }
     }
 
     if is_done { break }
   }
 
   try_all_staying(edit tally, max_moved, min_saving)
+}
+
+// Says whether `tally` makes no move that `other` doesn't, and keeps the rules if `other` does.
+fn only_leaves_out(tally: Tally, other: Tally, max_moved: Size) -> Bool {
+  for team, zone in tally.layout {
+    if zone != other.layout[team] and zone != tally.floor.office.teams[team].today { return false }
+  }
+
+  tally.score().keeps_rules(max_moved) or not other.score().keeps_rules(max_moved)
 }
 
 // Returns a search's layout without its needless moves.
@@ -261,7 +280,13 @@ pub fn trimmed(floor: Floor, max_moved: Size, min_saving: Size, proposed: [Size]
   tally.move_all(proposed)
 
   // Moves that save nothing go first, before another team that stays can take back their desks.
-  settle(edit tally, max_moved, min_saving: 0)
-  if min_saving > 0 { settle(edit tally, max_moved, min_saving) }
-  tally.layout
+  while try_any_alone(edit tally, max_moved, min_saving: 0) {}
+  var without = copy tally
+  settle(edit without, max_moved, min_saving: 0)
+  settle(edit tally, max_moved, min_saving)
+  if only_leaves_out(tally, without, max_moved) { return tally.layout }
+
+  // A least saving may only leave more out, so here it has to start from the layout without one.
+  settle(edit without, max_moved, min_saving)
+  without.layout
 }
