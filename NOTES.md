@@ -1,9 +1,10 @@
 # Notes
 
 ## Open questions about the spec
-- `--min-saving` is to leave out every move that saves too little, but that can overfill a zone, put
-  a quiet team by a loud one or break a need. Rules 1, 2 and 8 outrank it, so such a move is kept.
-  Should the plan say which moves were kept for that reason? For now its form is unchanged.
+- Two moves are only to be left out together when none can be left out by itself. With
+  `--min-saving`, that can clash with rule 11: a team that stays may take the desks of a pair that
+  moves for nothing, and that a run without the option leaves out. Just there, rule 11 wins, and
+  the option starts from that run's layout. Should single moves go first there too?
 
 ## Rules that must always hold
 1. No zone holds more people than it has desks.
@@ -20,8 +21,12 @@
 9. A reason given for having no plan is true: no layout could keep the rules.
 10. No team that the plan moves, and no two together, could stay with the rules kept and save less
     than `--min-saving` for each of their people.
-11. `--min-saving` only leaves moves out, and never turns a layout that keeps the rules into one that
-    doesn't. At 0 it changes nothing.
+11. `--min-saving` only leaves moves out of the layouts of a run without it, and never turns one that
+    keeps the rules into one that doesn't. At 0 it changes nothing.
+12. If today's layout keeps the rules, the plan as a whole saves at least `--min-saving` for each
+    person it moves.
+13. On full and busy offices, a change to the search leaves plans on the whole as good, found as often
+    and about as fast. A seed's plan may change.
 
 ## Other rules that a user would notice
 - The spec's "both layouts" are the random swaps' and the tabu search's. Today's is recounted and
@@ -31,8 +36,9 @@
   that means more walking. If no such plan is found, none is presented.
 - By default any saving is worth a move, so any number of people within the limit may move to save a
   meter a week. `--min-saving` sets what a move has to save, and exactly that much is enough.
-- `--min-saving` starts from the layouts that a run without it compares. A move that falls short by
-  itself is left out before any two are weighed, so that it doesn't take a good move with it.
+- Single moves that save nothing are left out before those that save less than `--min-saving`.
+- The plan doesn't say which moves were kept only for a rule.
+- A search's layout that breaks a rule is weighed as a whole too, if today's keeps them all.
 - A search's layout that breaks a rule also loses its moves that fall short of `--min-saving`, unless
   that would add to its people without a desk, its noise clashes or its unmet needs.
 - A team is never split between zones. A designer who wants that lists it as two teams.
