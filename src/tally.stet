@@ -137,9 +137,5 @@ pub fn Tally.move_all(edit self, layout: [Size]) {
   require @floor.office.seats_every_team(layout)
   claim @layout == layout and identical(@floor, old @floor)
 
-  for team, zone in layout {
-    invariant every done in 0..team { @layout[done] == layout[done] }
-
-    @move(team, zone)
-  }
+  for team, zone in layout { @move(team, zone) }
 }
