@@ -347,22 +347,19 @@ fn Search.draw_zone(edit self, except: Size) -> Size? {
   @rng.choice(others)
 }
 
-// Mending today's layout may take a step for each team. After that, a large office can go far
-// longer between records and still be getting somewhere.
-fn Search.is_stuck(self) -> Bool {
-  teams = @tally.layout.size
-  @steps_taken - @stuck_since >= if @best is none { teams } else { teams * teams / 2 }
-}
-
 // Sends a group to a zone, both drawn at random. An overfull zone takes long to mend on a full
 // floor, so it only makes one if the search is stuck, and then from its best layout, if any.
 fn Search.shake(edit self) {
   proved require @has_matched(@tally.layout), @has_matched(@tally.floor.office.today())
   claim @has_matched(@tally.layout)
 
-  if @tally.layout.is_empty() { return }
+  // A shake would only set back a search that's still mending today's layout, or improving.
+  teams = @tally.layout.size
+  waited = @steps_taken - @stuck_since
+  if teams == 0 or waited < teams { return }
 
-  is_stuck = @is_stuck()
+  // Once there's a plan, a large office can go far longer between records and still get somewhere.
+  is_stuck = @best is none or waited >= teams * teams / 2
   if is_stuck {
     @stuck_since = @steps_taken
     if @best is not none { @go_back() }

@@ -253,3 +253,13 @@ test "a search that finds no plan doesn't end on a layout that it has just shake
   for _ in 0..steps_between_shakes { state.step(may_shake: false) }
   expect search(floor, max_moved: 12, steps_between_shakes, seed: 1).layout == state.tally.layout
 }
+
+test "a search isn't shaken until it has gone a step for each team without a record" {
+  floor = measured(roomy_office(seed: 1, zone_count: 20, team_count: 40))
+  var state = Search(floor, max_moved: 999, seed: 1), unshaken = copy state
+  while state.steps_taken - state.stuck_since < 39 {
+    state.step()
+    unshaken.step(may_shake: false)
+    expect state.tally.layout == unshaken.tally.layout
+  }
+}
