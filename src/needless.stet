@@ -9,7 +9,7 @@ part proofs/needless
 
 import ./office { Office }
 import ./plan { is_allowed }
-import ./score as scoring { Floor, Score, deskless, moved, pair_total, unmet }
+import ./score as scoring { Floor, Score, clashes, deskless, moved, unmet, walking }
 import ./tally { Tally }
 
 // The layout once a team is back in today's zone.
@@ -20,14 +20,6 @@ spec fn undone(office: Office, layout: [Size], team: Int) -> [Size] {
 
 spec fn has_moved(office: Office, layout: [Size], team: Int) -> Bool {
   0 <= team < min(layout.size, office.teams.size) and layout[team] != office.teams[team].today
-}
-
-spec fn walking(floor: Floor, layout: [Size]) -> Int {
-  pair_total(floor.office.trips, floor.distances, layout, layout.size)
-}
-
-spec fn clashes(floor: Floor, layout: [Size]) -> Int {
-  pair_total(floor.opposed, floor.office.borders, layout, layout.size)
 }
 
 // Says whether the rules let `layout` become `staying`.

@@ -4,7 +4,7 @@ part proofs/plan
 
 import ./office { Need, Office, zone_of }
 import ./pair_table { PairTable }
-import ./score { Floor, Score, company, pair_total, share, unmet }
+import ./score { Floor, Score, clashes, company, pair_total, share, unmet }
 
 pub spec fn has_desks_for_all(office: Office, layout: [Size]) -> Bool {
   every zone in 0..office.zones.size {

@@ -93,6 +93,16 @@ pub spec fn pair_total(weights: PairTable, costs: PairTable, layout: [Size], cou
   pair_total(weights, costs, layout, last) + share(weights, costs, layout, last, layout[last], last)
 }
 
+// The meters that people walk in a week.
+pub spec fn walking(floor: Floor, layout: [Size]) -> Int {
+  pair_total(floor.office.trips, floor.distances, layout, layout.size)
+}
+
+// The pairs of a quiet and a loud team whose zones border.
+pub spec fn clashes(floor: Floor, layout: [Size]) -> Int {
+  pair_total(floor.opposed, floor.office.borders, layout, layout.size)
+}
+
 // The people without a desk in the first `count` zones.
 pub spec fn deskless(office: Office, layout: [Size], count: Int) -> Int {
   if count <= 0 or count > office.zones.size { return 0 }
@@ -149,8 +159,8 @@ pub spec fn swapped(layout: [Size], a: Int, b: Int) -> [Size] {
 }
 
 pub spec fn Floor.is_score_of(self, layout: [Size], score: Score) -> Bool {
-  score.walking == pair_total(@office.trips, @distances, layout, layout.size)
-    and score.clashes == pair_total(@opposed, @office.borders, layout, layout.size)
+  score.walking == walking(self, layout)
+    and score.clashes == clashes(self, layout)
     and score.deskless == deskless(@office, layout, @office.zones.size)
     and score.unmet == unmet(self, layout, @office.needs.size)
     and score.moved == moved(@office, layout, layout.size)

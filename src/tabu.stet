@@ -13,7 +13,7 @@ part proofs/tabu
 import random
 import ./plan { is_allowed }
 import ./running_needs { RunningNeeds }
-import ./score as scoring { Floor, Score, pair_total, swapped }
+import ./score as scoring { Floor, Score, moved, swapped, walking }
 import ./tally { Tally }
 
 // By then a broken rule's price has long outweighed any walking, so waiting more seldom helps.
@@ -410,10 +410,8 @@ fn Search.step(edit self, may_shake: Bool = true) {
 // with fewer people moved. A layout that breaks a rule is no rival to any.
 pub spec fn is_as_good(floor: Floor, max_moved: Size, layout: [Size], other: [Size]) -> Bool {
   office = floor.office
-  extra_walking = pair_total(office.trips, floor.distances, layout, layout.size)
-    - pair_total(office.trips, floor.distances, other, other.size)
-  extra_moved =
-    scoring.moved(office, layout, layout.size) - scoring.moved(office, other, other.size)
+  extra_walking = walking(floor, layout) - walking(floor, other)
+  extra_moved = moved(office, layout, layout.size) - moved(office, other, other.size)
   if is_allowed(floor, other, max_moved) {
     is_allowed(floor, layout, max_moved)
       and (extra_walking < 0 or (extra_walking == 0 and extra_moved <= 0))

@@ -40,8 +40,7 @@ proof fn nobody_clashes(floor: Floor, layout: [Size]) {
   require floor.office.seats_every_team(layout)
 
   spec office = floor.office
-  claim (pair_total(floor.opposed, office.borders, layout, layout.size) == 0)
-    == keeps_quiet(office, layout)
+  claim (clashes(floor, layout) == 0) == keeps_quiet(office, layout)
 
   total_is_zero(floor.opposed, office.borders, layout, layout.size)
 
