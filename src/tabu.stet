@@ -12,7 +12,7 @@ part proofs/tabu
 
 import random
 import ./plan { is_allowed }
-import ./running_needs { RunningNeeds }
+import ./prices { Prices }
 import ./score as scoring { Floor, Score, moved, swapped, walking }
 import ./tally { Tally }
 
@@ -21,73 +21,6 @@ const max_steps_astray = 200
 
 const steps_between_shakes = 10
 const steps_held = 5  // how long shaken teams stay where they're sent, so that others can follow
-
-// What breaking each rule costs, in meters a week for each clash, person or need.
-data Prices {
-  clash: F64,
-  deskless: F64,
-  over_limit: F64,
-  unmet: F64,
-  weights: List<Int>,  // how many times each need pays that price
-}
-
-// A price rises while its rule is broken and falls while it's kept, which holds the search near the
-// edge of what's allowed. The bounds only keep it from reaching zero or infinity.
-fn adjusted(price: F64, is_broken: Bool, edit rng: random.Rng) -> F64 {
-  factor = 1.0 + 0.3 * rng.float()
-  (if is_broken { price * factor } else { price / factor }).clamp(0.1, 1e18)
-}
-
-fn Prices.adjust(edit self, score: Score, max_moved: Size, edit rng: random.Rng) {
-  @clash = adjusted(@clash, score.clashes > 0, edit rng)
-  @deskless = adjusted(@deskless, score.deskless > 0, edit rng)
-  @over_limit = adjusted(@over_limit, score.moved > max_moved, edit rng)
-}
-
-// A need gains weight while it's unmet, until meeting it is worth breaking several others, which
-// are then mended in turn. With one price for all, a team could never leave those it's tied to.
-fn Prices.adjust_needs(edit self, tally: Tally, edit rng: random.Rng) {
-  // Drawing a number would change the plan that a seed gives for an office without needs.
-  if @weights.is_empty() { return }
-
-  is_broken = tally.score().unmet > 0
-  @unmet = adjusted(@unmet, is_broken, edit rng)
-  for number, edit weight in @weights {
-    if not is_broken {
-      weight = max(weight - 1, 1)
-    } else if not plan.is_met(tally.floor, tally.layout, tally.floor.office.needs[number]) {
-      weight += 1
-    }
-  }
-}
-
-// Counts each need as many times as its weight.
-fn Prices.weigh(self, tally: Tally) -> RunningNeeds {
-  var weighted = RunningNeeds.empty(tally.floor)
-  for number, need in tally.floor.office.needs {
-    weighted.add(tally.floor, tally.layout, need, @weights[number])
-  }
-
-  weighted
-}
-
-// This leaves out the needs, since a score doesn't say which of them are unmet.
-fn Prices.cost(self, score: Score, max_moved: Size) -> F64 {
-  F64(score.walking)
-    + @clash * F64(score.clashes)
-    + @deskless * F64(score.deskless)
-    + @over_limit * F64(max(score.moved - max_moved, 0))
-}
-
-// The cost of a layout as it stands, needs included.
-fn Prices.whole_cost(self, tally: Tally, max_moved: Size) -> F64 {
-  var unmet = 0
-  for number, need in tally.floor.office.needs {
-    unmet += @weights[number] * scoring.count_shortfall(tally.floor, tally.layout, need)
-  }
-
-  @cost(tally.score(), max_moved) + @unmet * F64(unmet)
-}
 
 type Change = move(team: Size, to: Size) | swap(a: Size, b: Size)
 data Choice { change: Change, score: Score, is_record: Bool, cost: F64 }
@@ -120,18 +53,11 @@ fn Search.new(floor: Floor, max_moved: Size, seed: u64) -> Search {
 
   office = floor.office
   tally = Tally(floor)
-  price = 1.0 + F64(tally.score().walking) / F64(1 + office.teams.sum(team => team.people))
   var search = Search {
+    prices: Prices(tally),
     tally,
     max_moved,
     rng: random.new(seed),
-    prices: Prices {
-      clash: price,
-      deskless: price,
-      over_limit: price,
-      unmet: price,
-      weights: List.filled(office.needs.size, 1),
-    },
     tabu_until: List.filled(office.teams.size, List.filled(office.zones.size, 0)),
     ties: office.needs.filter_map(need => {
       if need is :at_most(first, second, _) { Tie { first, second } } else { none }
@@ -240,17 +166,17 @@ fn Search.choose(self) -> Choice? {
 
   // Nearly all the time goes here, so an office without needs gets a loop that doesn't price them.
   if @tally.floor.office.needs.is_empty() {
-    return @choose_by((_, score) => @prices.cost(score, @max_moved))
+    return @choose_by((_, score) => @prices.cost(score, weighted_unmet: 0, @max_moved))
   }
 
-  weighted = @prices.weigh(@tally)
+  weighted = @prices.weighted_needs(@tally)
   @choose_by((change, score) => {
-    unmet = match change {
+    weighted_unmet = match change {
       :move(team, to) => weighted.after_move(@tally.floor, @tally.layout, team, to)
       :swap(a, b) => weighted.after_swap(@tally.floor, @tally.layout, a, b)
     }
 
-    @prices.cost(score, @max_moved) + @prices.unmet * F64(unmet)
+    @prices.cost(score, weighted_unmet, @max_moved)
   })
 }
 
@@ -278,6 +204,10 @@ fn Search.group_of(self, tie: Tie) -> Set<Size> {
   }
 }
 
+fn Search.current_cost(self) -> F64 {
+  @prices.cost(@tally.score(), @prices.weighted_unmet(@tally), @max_moved)
+}
+
 // A team that leaves those it's tied to often turns back before they follow. So this tries one
 // group of them in each zone, and moves it to the cheapest, if that's cheaper than staying.
 fn Search.gather(edit self) {
@@ -286,11 +216,11 @@ fn Search.gather(edit self) {
   group = @group_of(@ties[@rng.below(@ties.size)]).keys()
   origins = group.map(team => @tally.layout[team])
   zone_count = @tally.floor.office.zones.size
-  var least = @prices.whole_cost(@tally, @max_moved), cheapest: Size? = none
+  var least = @current_cost(), cheapest: Size? = none
   for zone in 0..zone_count {
     for team in group { @tally.move(team, zone) }
     @remember()
-    cost = @prices.whole_cost(@tally, @max_moved)
+    cost = @current_cost()
     if cost < least and not group.any(team => @is_tabu(team, zone)) {
       least = cost
       cheapest = zone
@@ -398,8 +328,7 @@ fn Search.step(edit self, may_shake: Bool = true) {
   // The rest of the step can't make the best layout worse, so the claim is settled here.
   prove @has_matched_around(old @tally.layout)
   if not @ties.is_empty() and @steps_taken >= @next_gathering { @gather() }
-  @prices.adjust(@tally.score(), @max_moved, edit @rng)
-  @prices.adjust_needs(@tally, edit @rng)
+  @prices.adjust(@tally, @max_moved, edit @rng)
   @steps_taken += 1
   @steps_astray = if @tally.score().keeps_rules(@max_moved) { 0 } else { @steps_astray + 1 }
   if may_shake and @steps_taken % steps_between_shakes == 0 { @shake() }
