@@ -2,13 +2,9 @@
 // then briefly forbids a team to go back to the zone that it left. Now and then it also moves a
 // group of teams that needs tie together.
 //
-// A team with few contacts always has a cheap move, so such teams could take up every step, while
-// those that matter never leave a poor layout. So the search is also *shaken*: some teams that
-// share a zone are sent to another, whatever that costs, and the next steps make the best of it.
-//
 // On a full floor there's often no way from one good layout to another that keeps the rules at
 // every step. So the search may break them, at a price, but remembers only layouts that keep them.
-part proofs/tabu
+part tabu/shake, proofs/tabu
 
 import random
 import ./plan { is_allowed }
@@ -19,13 +15,10 @@ import ./tally { Tally }
 // By then a broken rule's price has long outweighed any walking, so waiting more seldom helps.
 const max_steps_astray = 200
 
-const steps_between_shakes = 10
-const steps_held = 5  // how long shaken teams stay where they're sent, so that others can follow
-
 type Change = move(team: Size, to: Size) | swap(a: Size, b: Size)
 data Choice { change: Change, score: Score, is_record: Bool, cost: F64 }
 data Tie { first: Size, second: Size }  // two teams that have to sit near each other
-data Record { layout: List<Size>, score: Score }
+data Record { layout: List<Size>, score: Score, step: Int }
 
 type Search {
   tally: Tally,
@@ -36,8 +29,8 @@ type Search {
   steps_astray: Int = 0,        // since the layout last kept the rules
   tabu_until: List<List<Int>>,  // by team and zone, the step at which the team may go back there
   ties: List<Tie>,
-  next_gathering: Int = 0,  // the step at which some tied teams next try moving together
-  stuck_since: Int = 0,     // the step of the latest record, or of a shake for want of one
+  next_gathering: Int = 0,   // the step at which some tied teams next try moving together
+  last_hard_shake: Int = 0,  // the step at which the search was last shaken hard
   best: Record? = none,
 }
   claim if @best is some(record) {
@@ -85,8 +78,7 @@ fn Search.remember(edit self) {
   score = @tally.score()
   proof plan.score_tells_what_is_allowed(@tally.floor, @tally.layout, score, @max_moved)
   if @is_record(score) {
-    @best = Record { layout: @tally.layout, score }
-    @stuck_since = @steps_taken
+    @best = Record { layout: @tally.layout, score, step: @steps_taken }
   }
 }
 
@@ -255,60 +247,6 @@ fn Search.go_back(edit self) {
   @tally.move_all(@best?.layout else @tally.floor.office.today())
 }
 
-// Draws a team, and any number of the others in its zone.
-fn Search.draw_group(edit self) -> List<Size> {
-  leader = @rng.below(@tally.layout.size)
-  share = @rng.float()
-  var group = List<Size>()
-  for team, zone in @tally.layout {
-    if team == leader or (zone == @tally.layout[leader] and @rng.chance(share)) { group.push(team) }
-  }
-
-  group
-}
-
-// Draws a zone that has desks.
-fn Search.draw_zone(edit self, except: Size) -> Size? {
-  var others = List<Size>()
-  for number, zone in @tally.floor.office.zones {
-    if number != except and zone.desks > 0 { others.push(number) }
-  }
-
-  @rng.choice(others)
-}
-
-// Sends a group to a zone, both drawn at random. An overfull zone takes long to mend on a full
-// floor, so it only makes one if the search is stuck, and then from its best layout, if any.
-fn Search.shake(edit self) {
-  proved require @has_matched(@tally.layout), @has_matched(@tally.floor.office.today())
-  claim @has_matched(@tally.layout)
-
-  // A shake would only set back a search that's still mending today's layout, or improving.
-  teams = @tally.layout.size
-  waited = @steps_taken - @stuck_since
-  if teams == 0 or waited < teams { return }
-
-  // Once there's a plan, a large office can go far longer between records and still get somewhere.
-  is_stuck = @best is none or waited >= teams * teams / 2
-  if is_stuck {
-    @stuck_since = @steps_taken
-    if @best is not none { @go_back() }
-  }
-
-  group = @draw_group()
-  office = @tally.floor.office
-  zone = @draw_zone(except: @tally.layout[group[0]]) else return
-  people = office.people_in(@tally.layout, zone) + group.sum(team => office.teams[team].people)
-  if people > office.zones[zone].desks and not is_stuck { return }
-
-  for team in group {
-    @tally.move(team, zone)
-    for edit until in @tabu_until[team] { until = max(until, @steps_taken + 1 + steps_held) }
-  }
-
-  @remember()
-}
-
 fn Search.step(edit self, may_shake: Bool = true) {
   proved require @has_matched(@tally.layout), @has_matched(@tally.floor.office.today())
   claim @has_matched(@tally.layout) and @has_matched_around(old @tally.layout)
@@ -331,7 +269,14 @@ fn Search.step(edit self, may_shake: Bool = true) {
   @prices.adjust(@tally, @max_moved, edit @rng)
   @steps_taken += 1
   @steps_astray = if @tally.score().keeps_rules(@max_moved) { 0 } else { @steps_astray + 1 }
-  if may_shake and @steps_taken % steps_between_shakes == 0 { @shake() }
+  if may_shake {
+    match @due_shake() {
+      some(:gentle) => @shake_gently()
+      some(:hard) => @shake_hard()
+      none => {}
+    }
+  }
+
   if @steps_astray == @patience() { @go_back() }
 }
 
