@@ -4,7 +4,7 @@
 //
 // On a full floor there's often no way from one good layout to another that keeps the rules at
 // every step. So the search may break them, at a price, but remembers only layouts that keep them.
-part tabu/shake, proofs/tabu
+part tabu/choice, tabu/promises, tabu/shake, proofs/tabu
 
 import random
 import ./plan { is_allowed }
@@ -15,8 +15,6 @@ import ./tally { Tally }
 // By then a broken rule's price has long outweighed any walking, so waiting more seldom helps.
 const max_steps_astray = 200
 
-type Change = move(team: Size, to: Size) | swap(a: Size, b: Size)
-data Choice { change: Change, score: Score, is_record: Bool, cost: F64 }
 data Tie { first: Size, second: Size }  // two teams that have to sit near each other
 data Record { layout: List<Size>, score: Score, step: Int }
 
@@ -83,94 +81,6 @@ fn Search.remember(edit self) {
 }
 
 fn Search.is_tabu(self, team: Size, zone: Size) -> Bool { @steps_taken < @tabu_until[team][zone] }
-
-// A change that sets a record comes before all others, even if it's tabu. Records are ranked by
-// their scores, since a cost is rounded. It also leaves out the people moved within the limit, so
-// they settle a tie, which draws teams with no contacts back to today's zones.
-fn Search.consider(
-  self,
-  edit chosen: Choice?,
-  change: Change,
-  score: Score,
-  cost_of: fn(Change, Score) -> F64,
-) {
-  proved require @is_scored(change, score), @is_sound(chosen)
-  claim @is_sound(chosen) and @will_match(chosen, @after(change))
-  claim every layout: List<Size> {
-    if @will_match(old chosen, layout) { @will_match(chosen, layout) }
-  }
-
-  proof plan.score_tells_what_is_allowed(@tally.floor, @after(change), score, @max_moved)
-  is_record = @is_record(score)
-  cost = cost_of(change, score)
-  if chosen is some(rival) {
-    wins = if rival.is_record {
-      is_record and is_better(score, rival.score)
-    } else {
-      is_record or cost < rival.cost or (cost == rival.cost and score.moved < rival.score.moved)
-    }
-
-    if not wins { return }
-  }
-
-  // This is looked up last, since few changes get so far.
-  is_tabu = match change {
-    :move(team, to) => @is_tabu(team, to)
-    :swap(a, b) => @is_tabu(a, @tally.layout[b]) or @is_tabu(b, @tally.layout[a])
-  }
-
-  if is_record or not is_tabu { chosen = Choice { change, score, is_record, cost } }
-}
-
-fn Search.choose_by(self, cost_of: fn(Change, Score) -> F64) -> Choice? {
-  proved require @has_matched(@tally.layout)
-  claim @is_sound(result) and @has_tried_teams(result, @tally.layout.size)
-
-  var chosen: Choice? = none
-  for a, here in @tally.layout {
-    // No allowed change of an earlier team is better than both the choice and the best so far.
-    invariant @is_sound(chosen) and @has_tried_teams(chosen, a)
-
-    for there in 0..@tally.floor.office.zones.size {
-      invariant @has_tried_moves(chosen, a, there)
-
-      if there == here { continue }
-      @consider(edit chosen, :move(a, there), @tally.score_after_move(a, there), cost_of)
-    }
-
-    for b, there in @tally.layout[..a] {
-      invariant @is_sound(chosen) and @has_tried_teams(chosen, a)
-      invariant @has_tried_moves(chosen, a, @tally.floor.office.zones.size)
-      invariant @has_tried_swaps(chosen, a, b)
-
-      if there == here { continue }
-      @consider(edit chosen, :swap(a, b), @tally.score_after_swap(a, b), cost_of)
-    }
-  }
-
-  chosen
-}
-
-// Returns none if every change is tabu.
-fn Search.choose(self) -> Choice? {
-  proved require @has_matched(@tally.layout)
-  claim @is_sound(result) and @has_tried_teams(result, @tally.layout.size)
-
-  // Nearly all the time goes here, so an office without needs gets a loop that doesn't price them.
-  if @tally.floor.office.needs.is_empty() {
-    return @choose_by((_, score) => @prices.cost(score, weighted_unmet: 0, @max_moved))
-  }
-
-  weighted = @prices.weighted_needs(@tally)
-  @choose_by((change, score) => {
-    weighted_unmet = match change {
-      :move(team, to) => weighted.after_move(@tally.floor, @tally.layout, team, to)
-      :swap(a, b) => weighted.after_swap(@tally.floor, @tally.layout, a, b)
-    }
-
-    @prices.cost(score, weighted_unmet, @max_moved)
-  })
-}
 
 fn Search.move(edit self, team: Size, to: Size) {
   claim @tally.layout == (old @tally.layout).with_item_at(team, to)
@@ -278,27 +188,6 @@ fn Search.step(edit self, may_shake: Bool = true) {
   }
 
   if @steps_astray == @patience() { @go_back() }
-}
-
-// Says whether `layout` keeps the rules, and `other` has neither less walking, nor the same walking
-// with fewer people moved. A layout that breaks a rule is no rival to any.
-pub spec fn is_as_good(floor: Floor, max_moved: Size, layout: [Size], other: [Size]) -> Bool {
-  office = floor.office
-  extra_walking = walking(floor, layout) - walking(floor, other)
-  extra_moved = moved(office, layout, layout.size) - moved(office, other, other.size)
-  if is_allowed(floor, other, max_moved) {
-    is_allowed(floor, layout, max_moved)
-      and (extra_walking < 0 or (extra_walking == 0 and extra_moved <= 0))
-  }
-}
-
-// The same, of `start` and of each layout that's one move or swap away from it.
-pub spec fn is_best_around(floor: Floor, max_moved: Size, layout: [Size], start: [Size]) -> Bool {
-  is_as_good(floor, max_moved, layout, start) and every a in 0..start.size {
-    (every zone in 0..floor.office.zones.size {
-      is_as_good(floor, max_moved, layout, start.with_item_at(a, zone))
-    }) and every b in 0..a { is_as_good(floor, max_moved, layout, swapped(start, a, b)) }
-  }
 }
 
 pub data Found {

@@ -54,13 +54,6 @@ test "going back is forbidden, but only briefly" {
   expect not state.is_tabu(0, 0)
 }
 
-test "a tabu change is made if it sets a record" {
-  floor = row_floor()
-  var state = Search(floor, max_moved: 6, seed: 1)
-  state.tabu_until = List.filled(4, List.filled(3, 99))
-  expect state.choose()?.change == :swap(2, 1)
-}
-
 test "an office with one zone has nothing to try" {
   floor = measured(random_office(1, zone_count: 1, team_count: 3))
   expect search(floor, max_moved: 9, steps: 500, seed: 1).layout == [0, 0, 0]
@@ -84,18 +77,6 @@ test "a search that has never kept the rules waits longer, and then goes back to
   expect state.steps_astray == max_steps_astray + 7
   state.step()
   expect state.steps_astray == 0 and state.tally.layout == [0, 1, 2, 2]
-}
-
-test "of two changes that save as much walking, the one that moves fewer people is made" {
-  // There's room for Sales (4 people) to join Support (3), or for Support to join Sales.
-  roomy = row_office
-    .replace(`"desks": 6`, `"desks": 9`)
-    .replace(`"desks": 5`, `"desks": 9`)
-    .replace(`"quiet"`, `"normal"`)
-    .replace(`"trips": 1`, `"trips": 0`)
-  floor = measured(office_file.parse(roomy))
-  expect found(floor, max_moved: 4, steps: 1)
-    == Score { walking: 0, clashes: 0, deskless: 0, unmet: 0, moved: 3 }
 }
 
 test "finds the very best layout of each small office with needs that has any" {
