@@ -1,21 +1,20 @@
-// Tabu search. Each step makes the best move or swap there is, even if it makes things worse, and
-// then briefly forbids a team to go back to the zone that it left. Now and then it also moves a
-// group of teams that needs tie together.
+// Tabu search. Each step makes the best move or swap there is (tabu/choice.stet), even if it makes
+// things worse, and then briefly forbids a team to go back to the zone that it left. Now and then
+// a step also gathers tied teams, shakes the layout, or goes back to the best one so far. Each of
+// those has a part in tabu/.
 //
 // On a full floor there's often no way from one good layout to another that keeps the rules at
-// every step. So the search may break them, at a price, but remembers only layouts that keep them.
-part tabu/choice, tabu/promises, tabu/shake, proofs/tabu
+// every step. So the search may break them, at a price (prices.stet), but remembers only layouts
+// that keep them.
+part tabu/choice, tabu/gather, tabu/go_back, tabu/promises, tabu/shake, proofs/tabu
 
 import random
+import ./office { Office }
 import ./plan { is_allowed }
 import ./prices { Prices }
 import ./score as scoring { Floor, Score, moved, swapped, walking }
 import ./tally { Tally }
 
-// By then a broken rule's price has long outweighed any walking, so waiting more seldom helps.
-const max_steps_astray = 200
-
-data Tie { first: Size, second: Size }  // two teams that have to sit near each other
 data Record { layout: List<Size>, score: Score, step: Int }
 
 type Search {
@@ -50,9 +49,7 @@ fn Search.new(floor: Floor, max_moved: Size, seed: u64) -> Search {
     max_moved,
     rng: random.new(seed),
     tabu_until: List.filled(office.teams.size, List.filled(office.zones.size, 0)),
-    ties: office.needs.filter_map(need => {
-      if need is :at_most(first, second, _) { Tie { first, second } } else { none }
-    }),
+    ties: ties_of(office),
   }
 
   search.remember()
@@ -91,72 +88,6 @@ fn Search.move(edit self, team: Size, to: Size) {
   @tally.move(team, to)
 }
 
-// Returns a tie's two teams, and those in their zones that are tied to them, directly or not.
-fn Search.group_of(self, tie: Tie) -> Set<Size> {
-  var group = Set.of([tie.first, tie.second])
-  loop {
-    known = group.size
-    for Tie { first, second } in @ties {
-      if @tally.layout[first] == @tally.layout[second] and (group.has(first) or group.has(second)) {
-        group.extend([first, second])
-      }
-    }
-
-    if group.size == known { return group }
-  }
-}
-
-fn Search.current_cost(self) -> F64 {
-  @prices.cost(@tally.score(), @prices.weighted_unmet(@tally), @max_moved)
-}
-
-// A team that leaves those it's tied to often turns back before they follow. So this tries one
-// group of them in each zone, and moves it to the cheapest, if that's cheaper than staying.
-fn Search.gather(edit self) {
-  claim @has_matched(@tally.layout)
-
-  group = @group_of(@ties[@rng.below(@ties.size)]).keys()
-  origins = group.map(team => @tally.layout[team])
-  zone_count = @tally.floor.office.zones.size
-  var least = @current_cost(), cheapest: Size? = none
-  for zone in 0..zone_count {
-    for team in group { @tally.move(team, zone) }
-    @remember()
-    cost = @current_cost()
-    if cost < least and not group.any(team => @is_tabu(team, zone)) {
-      least = cost
-      cheapest = zone
-    }
-  }
-
-  for at, team in group {
-    @tally.move(team, origins[at])
-    if cheapest is some(zone) and zone != origins[at] { @move(team, zone) }
-  }
-
-  @remember()
-
-  // Making a move is far slower than pricing one, so the more were made, the longer the wait.
-  @next_gathering = @steps_taken + 5 + group.size * zone_count / 10
-}
-
-// How many steps in a row may break the rules. Mending today's layout may take a step for each
-// team, and as many again to make them fit, so the search waits longer until it has first kept
-// them.
-fn Search.patience(self) -> Int {
-  max_steps_astray + if @best is none { 2 * @tally.layout.size } else { 0 }
-}
-
-// Where no desk is spare, a search that has strayed far may never keep the rules by itself. So it
-// goes back to its best layout, or to today's if it has none yet.
-fn Search.go_back(edit self) {
-  proved require @has_matched(@tally.floor.office.today())
-  claim @has_matched(@tally.layout)
-
-  @steps_astray = 0
-  @tally.move_all(@best?.layout else @tally.floor.office.today())
-}
-
 fn Search.step(edit self, may_shake: Bool = true) {
   proved require @has_matched(@tally.layout), @has_matched(@tally.floor.office.today())
   claim @has_matched(@tally.layout) and @has_matched_around(old @tally.layout)
@@ -175,7 +106,7 @@ fn Search.step(edit self, may_shake: Bool = true) {
 
   // The rest of the step can't make the best layout worse, so the claim is settled here.
   prove @has_matched_around(old @tally.layout)
-  if not @ties.is_empty() and @steps_taken >= @next_gathering { @gather() }
+  if @is_gathering_due() { @gather() }
   @prices.adjust(@tally, @max_moved, edit @rng)
   @steps_taken += 1
   @steps_astray = if @tally.score().keeps_rules(@max_moved) { 0 } else { @steps_astray + 1 }

@@ -1,7 +1,5 @@
-import ./office { Office, Team, Walkway }
-import ./office_file
 import ./pair_table { PairTable }
-import ./samples { measured, random_office, row_floor, row_office, with_random_needs }
+import ./samples { measured, random_office, row_floor, with_random_needs }
 
 // Tries every layout, and returns the least walking that keeps the rules, with the fewest moved.
 fn optimum(floor: Floor, max_moved: Size) -> Score? {
@@ -59,26 +57,6 @@ test "an office with one zone has nothing to try" {
   expect search(floor, max_moved: 9, steps: 500, seed: 1).layout == [0, 0, 0]
 }
 
-test "a search that has broken the rules for too long goes back to its best layout" {
-  floor = row_floor()
-  var state = Search(floor, max_moved: 0, seed: 1)
-  for team in 0..4 { state.move(team, 1) }
-  state.steps_astray = max_steps_astray - 2
-  state.step()
-  expect state.tally.layout != [0, 1, 2, 2]
-  state.step()
-  expect state.tally.layout == [0, 1, 2, 2]
-}
-
-test "a search that has never kept the rules waits longer, and then goes back to today's layout" {
-  floor = measured(office_file.parse(row_office.replace(`"desks": 6`, `"desks": 1`)))
-  var state = Search(floor, max_moved: 12, seed: 1)
-  for _ in 0..max_steps_astray + 7 { state.step() }
-  expect state.steps_astray == max_steps_astray + 7
-  state.step()
-  expect state.steps_astray == 0 and state.tally.layout == [0, 1, 2, 2]
-}
-
 test "finds the very best layout of each small office with needs that has any" {
   seed = each(0..100)
   var sample = random_office(u64(seed), zone_count: 4, team_count: 6)
@@ -86,37 +64,6 @@ test "finds the very best layout of each small office with needs that has any" {
   floor = measured(with_random_needs(sample, u64(seed), count: 1 + seed % 4))
   max_moved = Size(5 + seed % 25)
   expect found(floor, max_moved, steps: 500) == optimum(floor, max_moved)
-}
-
-// The row office with plenty of desks, and five more teams in the middle, numbered from 4. Each two
-// of them have to share a zone, and make this many trips. Nobody else makes any.
-fn tied_office(trips: Size) -> Office {
-  row = office_file.parse(row_office.replace(`"desks": `, `"desks": 2`))
-  tied = List.filled_by(5, at => Team { name: "Tied {at}", people: 2, noise: :normal, today: 1 })
-  var sample = Office { ..row, teams: row.teams + tied, trips: PairTable(9) }
-  for a in 4..9 {
-    for b in 4..a {
-      sample.needs.push(:at_most(a, b, 0))
-      sample.trips.set(a, b, trips)
-    }
-  }
-
-  sample
-}
-
-test "a team that has to move takes along those that are tied to it" {
-  var sample = tied_office(trips: 50)
-  sample.needs.push(:only_in(6, Set.of([Size(2)])))
-  expect found(measured(sample), max_moved: 10, steps: 500)
-    == Score { walking: 0, clashes: 0, deskless: 0, unmet: 0, moved: 10 }
-}
-
-test "tied teams move together to save walking, though each would add far more by leaving first" {
-  var sample = tied_office(trips: 500)
-  sample.trips.set(0, 8, 10)
-  sample.needs.push(:only_in(0, Set.of([Size(0)])))
-  expect search(measured(sample), max_moved: 13, steps: 100, seed: 1).layout
-    == [0, 1, 2, 2, 0, 0, 0, 0, 0]
 }
 
 // Teams of very different sizes, with few contacts or spare desks.

@@ -1,4 +1,4 @@
-import ../office { Office, Team, Walkway }
+import ../office { Team, Walkway }
 import ../pair_table { PairTable }
 import ../samples { measured, random_office, row_floor_with }
 
