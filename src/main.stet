@@ -4,7 +4,7 @@
 import cli
 import io
 import system
-import ./needless
+import ./needless { Limits }
 import ./obstacle
 import ./office_file
 import ./old_module
@@ -29,7 +29,11 @@ Options is cli.Cli {
 
 type NoPlan { reason: Text? }
 
+fn Options.limits(self) -> Limits { Limits { max_moved: @max_moved, min_saving: @min_saving } }
+
 fn compare(floor: Floor, options: Options) -> Comparison {
+  spec limits = Limits { max_moved: options.max_moved, min_saving: options.min_saving }
+
   claim if succeeds {
     result.max_moved == options.max_moved and identical(result.floor, floor)
   }
@@ -42,46 +46,36 @@ fn compare(floor: Floor, options: Options) -> Comparison {
       and (any tabu.search(asked, max_moved, steps, seed) returned found {
         identical(asked, floor)
           and (max_moved, steps, seed) == (options.max_moved, options.steps, options.seed)
-          and needless.is_trimmed_from(
-            floor, options.max_moved, options.min_saving, searched.layout, found.layout,
-          )
+          and needless.is_trimmed_from(floor, limits, searched.layout, found.layout)
       })
       and any old_module.random_swaps(asked, max_moved, tries, seed) returned layout {
         identical(asked, floor)
           and (max_moved, tries, seed) == (options.max_moved, options.swaps, options.seed)
-          and needless.is_trimmed_from(
-            floor, options.max_moved, options.min_saving, swapped.layout, layout,
-          )
+          and needless.is_trimmed_from(floor, limits, swapped.layout, layout)
       }
   }
 
   claim if succeeds {
-    every candidate in result.candidates {
-      needless.is_settled(floor, options.max_moved, options.min_saving, candidate.layout)
-    }
+    every candidate in result.candidates { needless.is_settled(floor, limits, candidate.layout) }
   }
 
   var comparison = Comparison(floor, options.max_moved)
   found = tabu.search(floor, options.max_moved, options.steps, options.seed)
-  comparison.add(
-    :tabu_search,
-    needless.trimmed(floor, options.max_moved, options.min_saving, found.layout),
-  )
+  comparison.add(:tabu_search, needless.trimmed(floor, options.limits(), found.layout))
   swapped = old_module.random_swaps(floor, options.max_moved, options.swaps, options.seed)
-  comparison.add(
-    :random_swaps,
-    needless.trimmed(floor, options.max_moved, options.min_saving, swapped),
-  )
+  comparison.add(:random_swaps, needless.trimmed(floor, options.limits(), swapped))
   comparison
 }
 
 fn run(options: Options) {
+  spec limits = Limits { max_moved: options.max_moved, min_saving: options.min_saving }
+
   // The plan that's printed is the accepted one, for the designer's office and limit.
   claim before report.seating_plan(comparison, plan) {
     comparison.accepted() == plan
       and (any compare(_, _) returned compared { identical(compared, comparison) })
       and comparison.max_moved == options.max_moved
-      and needless.has_none(comparison.floor, options.max_moved, options.min_saving, plan.layout)
+      and needless.has_none(comparison.floor, limits, plan.layout)
       and any office_file.parse(_) returned office { identical(office, comparison.floor.office) }
   }
 

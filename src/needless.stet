@@ -12,6 +12,16 @@ import ./plan { is_allowed }
 import ./score as scoring { Floor, Score, clashes, deskless, moved, unmet, walking }
 import ./tally { Tally }
 
+// What the designer asks of a plan's moves.
+pub data Limits {
+  max_moved: Size,
+  min_saving: Size = 0,  // meters a week, for each person who moves
+}
+
+// A layout that breaks a rule is never accepted, but its figures are shown, and a least saving
+// applies to them too. Without one, such a layout only loses moves if it then keeps every rule.
+fn Limits.trims_broken_layouts(self) -> Bool { @min_saving > 0 }
+
 // The layout once a team is back in today's zone.
 spec fn undone(office: Office, layout: [Size], team: Int) -> [Size] {
   if team < 0 or team >= min(layout.size, office.teams.size) { return layout }
@@ -23,17 +33,12 @@ spec fn has_moved(office: Office, layout: [Size], team: Int) -> Bool {
 }
 
 // Says whether the rules let `layout` become `staying`.
-spec fn rules_permit(
-  floor: Floor,
-  max_moved: Size,
-  min_saving: Size,
-  layout: [Size],
-  staying: [Size],
-) -> Bool {
+spec fn rules_permit(floor: Floor, limits: Limits, layout: [Size], staying: [Size]) -> Bool {
   office = floor.office
-  is_allowed(floor, staying, max_moved)
-    or (min_saving > 0
-      and not is_allowed(floor, layout, max_moved)
+  may_stay_broken = limits.min_saving > 0
+  is_allowed(floor, staying, limits.max_moved)
+    or (may_stay_broken
+      and not is_allowed(floor, layout, limits.max_moved)
       and deskless(office, staying, office.zones.size)
         <= deskless(office, layout, office.zones.size)
       and clashes(floor, staying) <= clashes(floor, layout)
@@ -45,52 +50,43 @@ spec fn is_too_little(saving: Int, people: Int, min_saving: Size) -> Bool {
 }
 
 // Says whether two teams both move for too little. For one team alone, `a` and `b` are the same.
-spec fn could_stay(
-  floor: Floor,
-  max_moved: Size,
-  min_saving: Size,
-  layout: [Size],
-  a: Int,
-  b: Int,
-) -> Bool {
+spec fn could_stay(floor: Floor, limits: Limits, layout: [Size], a: Int, b: Int) -> Bool {
   office = floor.office
   if not (has_moved(office, layout, a) and has_moved(office, layout, b)) { return false }
 
   staying = undone(office, undone(office, layout, a), b)
   people = office.teams[a].people + if b == a { 0 } else { office.teams[b].people }
-  rules_permit(floor, max_moved, min_saving, layout, staying)
-    and is_too_little(walking(floor, staying) - walking(floor, layout), people, min_saving)
+  rules_permit(floor, limits, layout, staying)
+    and is_too_little(walking(floor, staying) - walking(floor, layout), people, limits.min_saving)
 }
 
-spec fn has_none_alone(floor: Floor, max_moved: Size, min_saving: Size, layout: [Size]) -> Bool {
-  every team in 0..layout.size {
-    not could_stay(floor, max_moved, min_saving, layout, team, team)
-  }
+spec fn has_none_alone(floor: Floor, limits: Limits, layout: [Size]) -> Bool {
+  every team in 0..layout.size { not could_stay(floor, limits, layout, team, team) }
 }
 
-pub spec fn has_none(floor: Floor, max_moved: Size, min_saving: Size, layout: [Size]) -> Bool {
+pub spec fn has_none(floor: Floor, limits: Limits, layout: [Size]) -> Bool {
   every a in 0..layout.size {
-    every b in 0..layout.size { not could_stay(floor, max_moved, min_saving, layout, a, b) }
+    every b in 0..layout.size { not could_stay(floor, limits, layout, a, b) }
   }
 }
 
 // Says whether everyone could stay, since all the moves together save too little.
-spec fn could_all_stay(floor: Floor, max_moved: Size, min_saving: Size, layout: [Size]) -> Bool {
+spec fn could_all_stay(floor: Floor, limits: Limits, layout: [Size]) -> Bool {
   today = floor.office.today()
   people = moved(floor.office, layout, layout.size)
   layout != today
-    and is_allowed(floor, today, max_moved)
-    and is_too_little(walking(floor, today) - walking(floor, layout), people, min_saving)
+    and is_allowed(floor, today, limits.max_moved)
+    and is_too_little(walking(floor, today) - walking(floor, layout), people, limits.min_saving)
 }
 
 // Says whether `layout` is `proposed` with some moves left out, which together saved too little.
 pub spec fn is_trimmed_from(
   floor: Floor,
-  max_moved: Size,
-  min_saving: Size,
+  limits: Limits,
   layout: [Size],
   proposed: [Size],
 ) -> Bool {
+  saving = walking(floor, layout) - walking(floor, proposed)
   spared = moved(floor.office, proposed, proposed.size) - moved(floor.office, layout, layout.size)
   floor.office.seats_every_team(layout)
     and layout.size == proposed.size
@@ -98,20 +94,20 @@ pub spec fn is_trimmed_from(
       layout[team] == proposed[team] or not has_moved(floor.office, layout, team)
     })
     and (layout == proposed
-      or (rules_permit(floor, max_moved, min_saving, proposed, layout)
+      or (rules_permit(floor, limits, proposed, layout)
         and spared >= 0
-        and is_too_little(walking(floor, layout) - walking(floor, proposed), spared, min_saving)))
+        and is_too_little(saving, spared, limits.min_saving)))
 }
 
 // Decides by a layout's scores with some moves, and without them.
-fn should_stay(moving: Score, staying: Score, max_moved: Size, min_saving: Size) -> Bool {
+fn should_stay(moving: Score, staying: Score, limits: Limits) -> Bool {
   saving = staying.walking - moving.walking
   people = moving.moved - staying.moved
-  if saving > 0 and saving >= i128(min_saving) * people { return false }
-  if staying.keeps_rules(max_moved) { return true }
+  if saving > 0 and saving >= i128(limits.min_saving) * people { return false }
+  if staying.keeps_rules(limits.max_moved) { return true }
 
-  min_saving > 0
-    and not moving.keeps_rules(max_moved)
+  limits.trims_broken_layouts()
+    and not moving.keeps_rules(limits.max_moved)
     and staying.deskless <= moving.deskless
     and staying.clashes <= moving.clashes
     and staying.unmet <= moving.unmet
@@ -119,20 +115,18 @@ fn should_stay(moving: Score, staying: Score, max_moved: Size, min_saving: Size)
 
 // Leaves a team in today's zone if it could stay there with one other team, which then stays too.
 // Says whether it did.
-fn try_pair(edit tally: Tally, max_moved: Size, min_saving: Size, a: Size) -> Bool {
+fn try_pair(edit tally: Tally, limits: Limits, a: Size) -> Bool {
   require a < tally.layout.size
 
   // Otherwise a move that falls far short could take any good move with it.
-  proved require has_none_alone(tally.floor, max_moved, min_saving, tally.layout)
+  proved require has_none_alone(tally.floor, limits, tally.layout)
   claim identical(tally.floor, old tally.floor)
-  claim is_trimmed_from(tally.floor, max_moved, min_saving, tally.layout, old tally.layout)
-  claim if result {
-    not has_none(tally.floor, max_moved, min_saving, old tally.layout)
-  }
+  claim is_trimmed_from(tally.floor, limits, tally.layout, old tally.layout)
+  claim if result { not has_none(tally.floor, limits, old tally.layout) }
 
   claim if not result {
     tally.layout == old tally.layout and every b in 0..tally.layout.size {
-      not could_stay(tally.floor, max_moved, min_saving, tally.layout, a, b)
+      not could_stay(tally.floor, limits, tally.layout, a, b)
     }
   }
 
@@ -147,10 +141,8 @@ fn try_pair(edit tally: Tally, max_moved: Size, min_saving: Size, a: Size) -> Bo
     other_today = tally.floor.office.teams[b].today
     if tally.layout[b] == other_today { continue }
     score = tally.score_after_move(b, other_today)
-    proof scores_tell_who_could_stay(
-      tally.floor, max_moved, min_saving, before, a, b, moving, score,
-    )
-    if should_stay(moving, score, max_moved, min_saving) {
+    proof scores_tell_who_could_stay(tally.floor, limits, before, a, b, moving, score)
+    if should_stay(moving, score, limits) {
       tally.move(b, other_today)
       return true
     }
@@ -161,26 +153,21 @@ fn try_pair(edit tally: Tally, max_moved: Size, min_saving: Size, a: Size) -> Bo
 }
 
 // Leaves the first team that could stay alone in today's zone. Says whether there was one.
-fn try_any_alone(edit tally: Tally, max_moved: Size, min_saving: Size) -> Bool {
+fn try_any_alone(edit tally: Tally, limits: Limits) -> Bool {
   claim identical(tally.floor, old tally.floor)
-  claim is_trimmed_from(tally.floor, max_moved, min_saving, tally.layout, old tally.layout)
-  claim if result {
-    not has_none(tally.floor, max_moved, min_saving, old tally.layout)
-  }
+  claim is_trimmed_from(tally.floor, limits, tally.layout, old tally.layout)
+  claim if result { not has_none(tally.floor, limits, old tally.layout) }
 
   claim if not result {
-    tally.layout == old tally.layout
-      and has_none_alone(tally.floor, max_moved, min_saving, tally.layout)
+    tally.layout == old tally.layout and has_none_alone(tally.floor, limits, tally.layout)
   }
 
   for team in 0..tally.layout.size {
     today = tally.floor.office.teams[team].today
     if tally.layout[team] == today { continue }
     (moving, staying) = (tally.score(), tally.score_after_move(team, today))
-    proof scores_tell_who_could_stay(
-      tally.floor, max_moved, min_saving, tally.layout, team, team, moving, staying,
-    )
-    if should_stay(moving, staying, max_moved, min_saving) {
+    proof scores_tell_who_could_stay(tally.floor, limits, tally.layout, team, team, moving, staying)
+    if should_stay(moving, staying, limits) {
       tally.move(team, today)
       return true
     }
@@ -190,10 +177,10 @@ fn try_any_alone(edit tally: Tally, max_moved: Size, min_saving: Size) -> Bool {
 }
 
 // Leaves every team in today's zone, if they could all stay.
-fn try_all_staying(edit tally: Tally, max_moved: Size, min_saving: Size) {
+fn try_all_staying(edit tally: Tally, limits: Limits) {
   claim identical(tally.floor, old tally.floor)
-  claim is_trimmed_from(tally.floor, max_moved, min_saving, tally.layout, old tally.layout)
-  claim if could_all_stay(tally.floor, max_moved, min_saving, old tally.layout) {
+  claim is_trimmed_from(tally.floor, limits, tally.layout, old tally.layout)
+  claim if could_all_stay(tally.floor, limits, old tally.layout) {
     tally.layout == tally.floor.office.today()
   } else {
     tally.layout == old tally.layout
@@ -201,26 +188,23 @@ fn try_all_staying(edit tally: Tally, max_moved: Size, min_saving: Size) {
 
   today = tally.floor.office.today()
   staying = tally.floor.recount(today)
-  proof plan.score_tells_what_is_allowed(tally.floor, today, staying, max_moved)
-  if staying.keeps_rules(max_moved) and should_stay(tally.score(), staying, max_moved, min_saving) {
+  proof plan.score_tells_what_is_allowed(tally.floor, today, staying, limits.max_moved)
+  if staying.keeps_rules(limits.max_moved) and should_stay(tally.score(), staying, limits) {
     tally.move_all(today)
   }
 }
 
 // No move is left to leave out, whether alone, in a pair or with all the others.
-pub spec fn is_settled(floor: Floor, max_moved: Size, min_saving: Size, layout: [Size]) -> Bool {
-  has_none(floor, max_moved, min_saving, layout)
-    and not could_all_stay(floor, max_moved, min_saving, layout)
+pub spec fn is_settled(floor: Floor, limits: Limits, layout: [Size]) -> Bool {
+  has_none(floor, limits, layout) and not could_all_stay(floor, limits, layout)
 }
 
 // Leaves moves out until there's none left to leave out.
-fn settle(edit tally: Tally, max_moved: Size, min_saving: Size) {
+fn settle(edit tally: Tally, limits: Limits) {
   claim identical(tally.floor, old tally.floor)
-  claim is_settled(tally.floor, max_moved, min_saving, tally.layout)
-  claim is_trimmed_from(tally.floor, max_moved, min_saving, tally.layout, old tally.layout)
-  claim if is_settled(tally.floor, max_moved, min_saving, old tally.layout) {
-    tally.layout == old tally.layout
-  }
+  claim is_settled(tally.floor, limits, tally.layout)
+  claim is_trimmed_from(tally.floor, limits, tally.layout, old tally.layout)
+  claim if is_settled(tally.floor, limits, old tally.layout) { tally.layout == old tally.layout }
 
   spec floor = tally.floor
   spec proposed = tally.layout
@@ -228,26 +212,24 @@ fn settle(edit tally: Tally, max_moved: Size, min_saving: Size) {
   // A team that stays frees desks and changes what others save, so those are tried again.
   loop {
     // Each move that's left out saves too little, so any number of them do together.
-    invariant is_trimmed_from(floor, max_moved, min_saving, tally.layout, proposed)
+    invariant is_trimmed_from(floor, limits, tally.layout, proposed)
 
     var is_done = true
     for team in 0..tally.layout.size {
       invariant if is_done {
         every a in 0..team {
-          every b in 0..proposed.size {
-            not could_stay(floor, max_moved, min_saving, tally.layout, a, b)
-          }
+          every b in 0..proposed.size { not could_stay(floor, limits, tally.layout, a, b) }
         }
       }
 
-      while try_any_alone(edit tally, max_moved, min_saving) { is_done = false }
-      if try_pair(edit tally, max_moved, min_saving, team) { is_done = false }
+      while try_any_alone(edit tally, limits) { is_done = false }
+      if try_pair(edit tally, limits, team) { is_done = false }
     }
 
     if is_done { break }
   }
 
-  try_all_staying(edit tally, max_moved, min_saving)
+  try_all_staying(edit tally, limits)
 }
 
 // Says whether `tally` makes no move that `other` doesn't, and keeps the rules if `other` does.
@@ -260,25 +242,25 @@ fn only_leaves_out(tally: Tally, other: Tally, max_moved: Size) -> Bool {
 }
 
 // Returns a search's layout without its needless moves.
-pub fn trimmed(floor: Floor, max_moved: Size, min_saving: Size, proposed: [Size]) -> List<Size> {
+pub fn trimmed(floor: Floor, limits: Limits, proposed: [Size]) -> List<Size> {
   require floor.office.seats_every_team(proposed)
-  claim is_settled(floor, max_moved, min_saving, result)
-    and is_trimmed_from(floor, max_moved, min_saving, result, proposed)
+  claim is_settled(floor, limits, result) and is_trimmed_from(floor, limits, result, proposed)
 
   // A layout whose moves all save enough loses none of them.
-  claim if is_settled(floor, max_moved, min_saving, proposed) { result == proposed }
+  claim if is_settled(floor, limits, proposed) { result == proposed }
 
+  any_saving = Limits { ..limits, min_saving: 0 }
   var tally = Tally(floor)
   tally.move_all(proposed)
 
   // Moves that save nothing go first, before another team that stays can take back their desks.
-  while try_any_alone(edit tally, max_moved, min_saving: 0) {}
+  while try_any_alone(edit tally, any_saving) {}
   var without = copy tally
-  settle(edit without, max_moved, min_saving: 0)
-  settle(edit tally, max_moved, min_saving)
-  if only_leaves_out(tally, without, max_moved) { return tally.layout }
+  settle(edit without, any_saving)
+  settle(edit tally, limits)
+  if only_leaves_out(tally, without, limits.max_moved) { return tally.layout }
 
   // A least saving may only leave more out, so here it has to start from the layout without one.
-  settle(edit without, max_moved, min_saving)
+  settle(edit without, limits)
   without.layout
 }

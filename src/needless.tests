@@ -7,34 +7,34 @@ import ./samples { measured, row_floor, row_office, row_office_with }
 // The teams are Sales, Design, Support and Legal, and today's layout is [0, 1, 2, 2].
 test "a move that saves no walking is left out, and one that does is kept" {
   floor = measured(office_file.parse(row_office.replace(`"desks": 6`, `"desks": 7`)))
-  expect trimmed(floor, max_moved: 6, min_saving: 0, [0, 2, 0, 2]) == [0, 1, 0, 2]
+  expect trimmed(floor, Limits { max_moved: 6 }, [0, 2, 0, 2]) == [0, 1, 0, 2]
 }
 
 test "a move that makes room for a useful one is kept" {
-  expect trimmed(row_floor(), max_moved: 6, min_saving: 0, [0, 2, 1, 2]) == [0, 2, 1, 2]
+  expect trimmed(row_floor(), Limits { max_moved: 6 }, [0, 2, 1, 2]) == [0, 2, 1, 2]
 }
 
 test "two teams that trade full zones for nothing both stay" {
   floor = measured(office_file.parse(row_office.replace(`"trips": 5`, `"trips": 0`)))
-  expect trimmed(floor, max_moved: 6, min_saving: 0, [0, 2, 1, 2]) == [0, 1, 2, 2]
+  expect trimmed(floor, Limits { max_moved: 6 }, [0, 2, 1, 2]) == [0, 1, 2, 2]
 }
 
 test "a move that mends a rule is kept, though it adds walking" {
   floor = measured(office_file.parse(row_office.replace(`3, "zone": "East"`, `3, "zone": "West"`)))
-  expect trimmed(floor, max_moved: 3, min_saving: 0, [0, 1, 2, 2]) == [0, 1, 2, 2]
+  expect trimmed(floor, Limits { max_moved: 3 }, [0, 1, 2, 2]) == [0, 1, 2, 2]
 }
 
 // Support joins Sales, which saves 150 meters, or 50 for each of its people.
 test "a move has to save the least for each person, and exactly that is enough" {
   floor = measured(office_file.parse(row_office.replace(`"desks": 6`, `"desks": 7`)))
-  expect trimmed(floor, max_moved: 6, min_saving: 50, [0, 1, 0, 2]) == [0, 1, 0, 2]
-  expect trimmed(floor, max_moved: 6, min_saving: 51, [0, 1, 0, 2]) == [0, 1, 2, 2]
+  expect trimmed(floor, Limits { max_moved: 6, min_saving: 50 }, [0, 1, 0, 2]) == [0, 1, 0, 2]
+  expect trimmed(floor, Limits { max_moved: 6, min_saving: 51 }, [0, 1, 0, 2]) == [0, 1, 2, 2]
 }
 
 // Design makes room for Support. That saves 100 meters, and six people move.
 test "two teams that can only stay together are weighed by the people in both" {
-  expect trimmed(row_floor(), max_moved: 6, min_saving: 16, [0, 2, 1, 2]) == [0, 2, 1, 2]
-  expect trimmed(row_floor(), max_moved: 6, min_saving: 17, [0, 2, 1, 2]) == [0, 1, 2, 2]
+  expect trimmed(row_floor(), Limits { max_moved: 6, min_saving: 16 }, [0, 2, 1, 2]) == [0, 2, 1, 2]
+  expect trimmed(row_floor(), Limits { max_moved: 6, min_saving: 17 }, [0, 2, 1, 2]) == [0, 1, 2, 2]
 }
 
 test "a move that desks, noise or a need calls for is kept, however little it saves" {
@@ -53,7 +53,7 @@ test "a move that desks, noise or a need calls for is kept, however little it sa
   floor = measured(office_file.parse(office))
   proposed = layout.map(zone => Size(zone))
   expect proposed != floor.office.today()
-  expect trimmed(floor, max_moved, min_saving: 1000, proposed) == proposed
+  expect trimmed(floor, Limits { max_moved, min_saving: 1000 }, proposed) == proposed
 }
 
 test "the largest least saving, times a team of many, doesn't overflow" {
@@ -62,7 +62,8 @@ test "the largest least saving, times a team of many, doesn't overflow" {
     .replace(`"desks": 5`, `"desks": 1000000002`)
     .replace(`3, "zone": "East"`, `1000000000, "zone": "East"`)
   floor = measured(office_file.parse(huge))
-  expect trimmed(floor, max_moved: 1 << 56, min_saving: 1 << 56, [0, 1, 0, 2]) == [0, 1, 2, 2]
+  expect trimmed(floor, Limits { max_moved: 1 << 56, min_saving: 1 << 56 }, [0, 1, 0, 2])
+    == [0, 1, 2, 2]
 }
 
 // Three zones in a row, 10 meters apart, with these desks. Each team is its people and today's
@@ -86,24 +87,24 @@ fn row_of(desks: [Size], teams: [(Size, Size)], contacts: [(Size, Size, Size)]) 
 // One team of 1 saves 100 meters, and one of 9 saves 10. Together they'd fall short too.
 test "a move that falls short by itself doesn't take a good one with it" {
   floor = row_of([20, 20, 20], [(1, 1), (9, 1), (5, 0)], [(0, 2, 10), (1, 2, 1)])
-  expect trimmed(floor, max_moved: 10, min_saving: 20, [0, 0, 0]) == [0, 1, 0]
+  expect trimmed(floor, Limits { max_moved: 10, min_saving: 20 }, [0, 0, 0]) == [0, 1, 0]
 }
 
 // Teams 1 and 2 trade zones for nothing, and team 0 saves 20 meters. If it stayed first, it would
 // take the desks that team 1 needs to go back.
 test "a least saving doesn't keep a move that a run without it leaves out" {
   floor = row_of([4, 3, 9], [(2, 0), (3, 0), (2, 1), (5, 2)], [(0, 3, 1)])
-  expect trimmed(floor, max_moved: 7, min_saving: 0, [2, 1, 0, 2]) == [2, 0, 1, 2]
-  expect trimmed(floor, max_moved: 7, min_saving: 20, [2, 1, 0, 2]) == [2, 0, 1, 2]
+  expect trimmed(floor, Limits { max_moved: 7 }, [2, 1, 0, 2]) == [2, 0, 1, 2]
+  expect trimmed(floor, Limits { max_moved: 7, min_saving: 20 }, [2, 1, 0, 2]) == [2, 0, 1, 2]
 }
 
 // Legal breaks its need either way. Support's move saves 50 meters a person, and Design's nothing.
 test "a layout that stays broken loses its small moves too, but only with a least saving" {
   office = row_office_with(`{"team": "Legal", "never_in": ["East"]}`)
   floor = measured(office_file.parse(office.replace(`"desks": 6`, `"desks": 7`)))
-  expect trimmed(floor, max_moved: 6, min_saving: 0, [0, 2, 0, 2]) == [0, 2, 0, 2]
-  expect trimmed(floor, max_moved: 6, min_saving: 50, [0, 2, 0, 2]) == [0, 1, 0, 2]
-  expect trimmed(floor, max_moved: 6, min_saving: 51, [0, 2, 0, 2]) == [0, 1, 2, 2]
+  expect trimmed(floor, Limits { max_moved: 6 }, [0, 2, 0, 2]) == [0, 2, 0, 2]
+  expect trimmed(floor, Limits { max_moved: 6, min_saving: 50 }, [0, 2, 0, 2]) == [0, 1, 0, 2]
+  expect trimmed(floor, Limits { max_moved: 6, min_saving: 51 }, [0, 2, 0, 2]) == [0, 1, 2, 2]
 }
 
 // The layouts are drawn at random, so many break a rule, and some are mended by leaving moves out.
@@ -115,8 +116,8 @@ test "a least saving only leaves more moves out of the layout that a run without
     var rng = random.new(u64(seed))
     for _ in 0..20 {
       proposed = today.map(zone => if rng.chance(0.5) { zone } else { Size(rng.below(4)) })
-      without = trimmed(floor, max_moved: 36, min_saving: 0, proposed)
-      layout = trimmed(floor, max_moved: 36, min_saving: rng.between(1, 200), proposed)
+      without = trimmed(floor, Limits { max_moved: 36 }, proposed)
+      layout = trimmed(floor, Limits { max_moved: 36, min_saving: rng.between(1, 200) }, proposed)
       for team, zone in layout { expect zone == without[team] or zone == today[team] }
       expect floor.recount(layout).keeps_rules(36) or not floor.recount(without).keeps_rules(36)
     }
@@ -128,11 +129,11 @@ test "a least saving only leaves more moves out of the layout that a run without
 test "the moves that are left are weighed all together, unless today breaks a rule" {
   teams: List<(Size, Size)> = [(2, 0), (2, 1), (2, 2)]
   floor = row_of([2, 2, 2], teams, [(0, 2, 6)])
-  expect trimmed(floor, max_moved: 6, min_saving: 10, [1, 2, 0]) == [1, 2, 0]
-  expect trimmed(floor, max_moved: 6, min_saving: 11, [1, 2, 0]) == [0, 1, 2]
+  expect trimmed(floor, Limits { max_moved: 6, min_saving: 10 }, [1, 2, 0]) == [1, 2, 0]
+  expect trimmed(floor, Limits { max_moved: 6, min_saving: 11 }, [1, 2, 0]) == [0, 1, 2]
 
   broken = measured(Office { ..floor.office, needs: [:never_in(0, Set.of([Size(0)]))] })
-  expect trimmed(broken, max_moved: 6, min_saving: 11, [1, 2, 0]) == [1, 2, 0]
+  expect trimmed(broken, Limits { max_moved: 6, min_saving: 11 }, [1, 2, 0]) == [1, 2, 0]
 }
 
 // A slow model, for layouts that keep the rules. Returns the layout without some teams' moves, if
@@ -193,13 +194,13 @@ test "two moves are only left out together when no move can be left out by itsel
     for _ in 0..50 {
       proposed = today.map(_ => Size(rng.below(4)))
       if not floor.recount(proposed).keeps_rules(36) { continue }
-      without = trimmed(floor, max_moved: 36, min_saving: 0, proposed)
+      without = trimmed(floor, Limits { max_moved: 36 }, proposed)
       expect endings(floor, min_saving: 0, proposed).has(without)
 
       // The one exception is where that could keep a move that a run without the option leaves out.
       min_saving: Size = rng.between(1, 60)
       allowed = endings(floor, min_saving, proposed)
-      expect allowed.has(trimmed(floor, max_moved: 36, min_saving, proposed))
+      expect allowed.has(trimmed(floor, Limits { max_moved: 36, min_saving }, proposed))
         or allowed.any(layout => not is_within(floor.office, layout, without))
     }
   }

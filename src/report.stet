@@ -1,6 +1,6 @@
 // Words the comparison and the seating plan for the designer.
 import unicode
-import ./needless
+import ./needless { Limits }
 import ./obstacle
 import ./office { Need, Office, Team }
 import ./plan { Candidate, Comparison, Source }
@@ -115,10 +115,12 @@ fn zone_rows(office: Office, layout: [Size], number: Size) -> List<List<Text>> {
 }
 
 pub fn seating_plan(comparison: Comparison, accepted: Candidate) -> Text {
+  spec limits = Limits { max_moved: comparison.max_moved }
+
   // No caller can present a plan that breaks a rule, has wrong figures or moves a team for nothing.
   proved require plan.is_allowed(comparison.floor, accepted.layout, comparison.max_moved)
   proved require comparison.floor.is_score_of(accepted.layout, accepted.score)
-  proved require needless.has_none(comparison.floor, comparison.max_moved, 0, accepted.layout)
+  proved require needless.has_none(comparison.floor, limits, accepted.layout)
   claim before zone_rows(listed, layout, _) {
     identical(listed, comparison.floor.office) and layout == accepted.layout
   }

@@ -3,8 +3,7 @@ part of needless
 // The two scores tell just what `could_stay` asks of the two layouts.
 proof fn scores_tell_who_could_stay(
   floor: Floor,
-  max_moved: Size,
-  min_saving: Size,
+  limits: Limits,
   layout: [Size],
   a: Size,
   b: Size,
@@ -19,14 +18,11 @@ proof fn scores_tell_who_could_stay(
     has_moved(office, layout, b)
   require floor.is_score_of(layout, moving), floor.is_score_of(after, staying)
 
-  claim should_stay(moving, staying, max_moved, min_saving)
-    == could_stay(floor, max_moved, min_saving, layout, a, b)
-  claim if could_stay(floor, max_moved, min_saving, layout, a, b) {
-    is_trimmed_from(floor, max_moved, min_saving, after, layout)
-  }
+  claim should_stay(moving, staying, limits) == could_stay(floor, limits, layout, a, b)
+  claim if could_stay(floor, limits, layout, a, b) { is_trimmed_from(floor, limits, after, layout) }
 
-  plan.score_tells_what_is_allowed(floor, layout, moving, max_moved)
-  plan.score_tells_what_is_allowed(floor, after, staying, max_moved)
+  plan.score_tells_what_is_allowed(floor, layout, moving, limits.max_moved)
+  plan.score_tells_what_is_allowed(floor, after, staying, limits.max_moved)
   tally.moved_after_move(office, layout, a, office.teams[a].today, layout.size)
   tally.moved_after_move(office, undone(office, layout, a), b, office.teams[b].today, layout.size)
 }
