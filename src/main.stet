@@ -75,7 +75,7 @@ fn run(options: Options) {
     comparison.accepted() == plan
       and (any compare(_, _) returned compared { identical(compared, comparison) })
       and comparison.max_moved == options.max_moved
-      and needless.has_none(comparison.floor, limits, plan.layout)
+      and needless.has_no_needless_move(comparison.floor, limits, plan.layout)
       and any office_file.parse(_) returned office { identical(office, comparison.floor.office) }
   }
 

@@ -49,7 +49,7 @@ spec fn is_too_little(saving: Int, people: Int, min_saving: Size) -> Bool {
   saving <= 0 or saving < min_saving * people
 }
 
-// Says whether two teams both move for too little. For one team alone, `a` and `b` are the same.
+// Says whether two teams both move for too little. For a single team, `a` and `b` are the same.
 spec fn could_stay(floor: Floor, limits: Limits, layout: [Size], a: Int, b: Int) -> Bool {
   office = floor.office
   if not (has_moved(office, layout, a) and has_moved(office, layout, b)) { return false }
@@ -60,11 +60,12 @@ spec fn could_stay(floor: Floor, limits: Limits, layout: [Size], a: Int, b: Int)
     and is_too_little(walking(floor, staying) - walking(floor, layout), people, limits.min_saving)
 }
 
-spec fn has_none_alone(floor: Floor, limits: Limits, layout: [Size]) -> Bool {
+spec fn has_no_needless_single(floor: Floor, limits: Limits, layout: [Size]) -> Bool {
   every team in 0..layout.size { not could_stay(floor, limits, layout, team, team) }
 }
 
-pub spec fn has_none(floor: Floor, limits: Limits, layout: [Size]) -> Bool {
+// That goes for single moves and for pairs.
+pub spec fn has_no_needless_move(floor: Floor, limits: Limits, layout: [Size]) -> Bool {
   every a in 0..layout.size {
     every b in 0..layout.size { not could_stay(floor, limits, layout, a, b) }
   }
@@ -113,16 +114,44 @@ fn should_stay(moving: Score, staying: Score, limits: Limits) -> Bool {
     and staying.unmet <= moving.unmet
 }
 
+// Leaves the first team whose single move is needless in today's zone. Says whether there was one.
+fn try_single_staying(edit tally: Tally, limits: Limits) -> Bool {
+  claim identical(tally.floor, old tally.floor)
+  claim is_trimmed_from(tally.floor, limits, tally.layout, old tally.layout)
+  claim if result {
+    not has_no_needless_move(tally.floor, limits, old tally.layout)
+  }
+
+  claim if not result {
+    tally.layout == old tally.layout and has_no_needless_single(tally.floor, limits, tally.layout)
+  }
+
+  for team in 0..tally.layout.size {
+    today = tally.floor.office.teams[team].today
+    if tally.layout[team] == today { continue }
+    (moving, staying) = (tally.score(), tally.score_after_move(team, today))
+    proof scores_tell_who_could_stay(tally.floor, limits, tally.layout, team, team, moving, staying)
+    if should_stay(moving, staying, limits) {
+      tally.move(team, today)
+      return true
+    }
+  }
+
+  false
+}
+
 // Leaves a team in today's zone if it could stay there with one other team, which then stays too.
 // Says whether it did.
-fn try_pair(edit tally: Tally, limits: Limits, a: Size) -> Bool {
+fn try_pair_staying(edit tally: Tally, limits: Limits, a: Size) -> Bool {
   require a < tally.layout.size
 
   // Otherwise a move that falls far short could take any good move with it.
-  proved require has_none_alone(tally.floor, limits, tally.layout)
+  proved require has_no_needless_single(tally.floor, limits, tally.layout)
   claim identical(tally.floor, old tally.floor)
   claim is_trimmed_from(tally.floor, limits, tally.layout, old tally.layout)
-  claim if result { not has_none(tally.floor, limits, old tally.layout) }
+  claim if result {
+    not has_no_needless_move(tally.floor, limits, old tally.layout)
+  }
 
   claim if not result {
     tally.layout == old tally.layout and every b in 0..tally.layout.size {
@@ -152,30 +181,6 @@ fn try_pair(edit tally: Tally, limits: Limits, a: Size) -> Bool {
   false
 }
 
-// Leaves the first team that could stay alone in today's zone. Says whether there was one.
-fn try_any_alone(edit tally: Tally, limits: Limits) -> Bool {
-  claim identical(tally.floor, old tally.floor)
-  claim is_trimmed_from(tally.floor, limits, tally.layout, old tally.layout)
-  claim if result { not has_none(tally.floor, limits, old tally.layout) }
-
-  claim if not result {
-    tally.layout == old tally.layout and has_none_alone(tally.floor, limits, tally.layout)
-  }
-
-  for team in 0..tally.layout.size {
-    today = tally.floor.office.teams[team].today
-    if tally.layout[team] == today { continue }
-    (moving, staying) = (tally.score(), tally.score_after_move(team, today))
-    proof scores_tell_who_could_stay(tally.floor, limits, tally.layout, team, team, moving, staying)
-    if should_stay(moving, staying, limits) {
-      tally.move(team, today)
-      return true
-    }
-  }
-
-  false
-}
-
 // Leaves every team in today's zone, if they could all stay.
 fn try_all_staying(edit tally: Tally, limits: Limits) {
   claim identical(tally.floor, old tally.floor)
@@ -194,42 +199,44 @@ fn try_all_staying(edit tally: Tally, limits: Limits) {
   }
 }
 
-// No move is left to leave out, whether alone, in a pair or with all the others.
+// No move is left to leave out, whether singly, in a pair or with all the others.
 pub spec fn is_settled(floor: Floor, limits: Limits, layout: [Size]) -> Bool {
-  has_none(floor, limits, layout) and not could_all_stay(floor, limits, layout)
+  has_no_needless_move(floor, limits, layout) and not could_all_stay(floor, limits, layout)
 }
 
 // Leaves moves out until there's none left to leave out.
-fn settle(edit tally: Tally, limits: Limits) {
-  claim identical(tally.floor, old tally.floor)
-  claim is_settled(tally.floor, limits, tally.layout)
-  claim is_trimmed_from(tally.floor, limits, tally.layout, old tally.layout)
-  claim if is_settled(tally.floor, limits, old tally.layout) { tally.layout == old tally.layout }
+fn settled(start: Tally, limits: Limits) -> Tally {
+  claim identical(result.floor, start.floor)
+  claim is_settled(start.floor, limits, result.layout)
+  claim is_trimmed_from(start.floor, limits, result.layout, start.layout)
+  claim if is_settled(start.floor, limits, start.layout) { result.layout == start.layout }
 
-  spec floor = tally.floor
-  spec proposed = tally.layout
+  var tally = copy start
 
   // A team that stays frees desks and changes what others save, so those are tried again.
   loop {
     // Each move that's left out saves too little, so any number of them do together.
-    invariant is_trimmed_from(floor, limits, tally.layout, proposed)
+    invariant is_trimmed_from(start.floor, limits, tally.layout, start.layout)
 
     var is_done = true
     for team in 0..tally.layout.size {
       invariant if is_done {
         every a in 0..team {
-          every b in 0..proposed.size { not could_stay(floor, limits, tally.layout, a, b) }
+          every b in 0..start.layout.size {
+            not could_stay(start.floor, limits, tally.layout, a, b)
+          }
         }
       }
 
-      while try_any_alone(edit tally, limits) { is_done = false }
-      if try_pair(edit tally, limits, team) { is_done = false }
+      while try_single_staying(edit tally, limits) { is_done = false }
+      if try_pair_staying(edit tally, limits, team) { is_done = false }
     }
 
     if is_done { break }
   }
 
   try_all_staying(edit tally, limits)
+  tally
 }
 
 // Says whether `tally` makes no move that `other` doesn't, and keeps the rules if `other` does.
@@ -250,17 +257,17 @@ pub fn trimmed(floor: Floor, limits: Limits, proposed: [Size]) -> List<Size> {
   claim if is_settled(floor, limits, proposed) { result == proposed }
 
   any_saving = Limits { ..limits, min_saving: 0 }
-  var tally = Tally(floor)
-  tally.move_all(proposed)
+  var start = Tally(floor)
+  start.move_all(proposed)
 
   // Moves that save nothing go first, before another team that stays can take back their desks.
-  while try_any_alone(edit tally, any_saving) {}
-  var without = copy tally
-  settle(edit without, any_saving)
-  settle(edit tally, limits)
-  if only_leaves_out(tally, without, limits.max_moved) { return tally.layout }
+  while try_single_staying(edit start, any_saving) {}
+  baseline = settled(start, any_saving)
+  if limits == any_saving { return baseline.layout }
 
-  // A least saving may only leave more out, so here it has to start from the layout without one.
-  settle(edit without, limits)
-  without.layout
+  // A least saving may only leave more out than the baseline does. Starting from the baseline makes
+  // sure of that, but it's the second choice, since pairs have already been left out of it.
+  singles_first = settled(start, limits)
+  if only_leaves_out(singles_first, baseline, limits.max_moved) { return singles_first.layout }
+  settled(baseline, limits).layout
 }

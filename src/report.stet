@@ -120,7 +120,7 @@ pub fn seating_plan(comparison: Comparison, accepted: Candidate) -> Text {
   // No caller can present a plan that breaks a rule, has wrong figures or moves a team for nothing.
   proved require plan.is_allowed(comparison.floor, accepted.layout, comparison.max_moved)
   proved require comparison.floor.is_score_of(accepted.layout, accepted.score)
-  proved require needless.has_none(comparison.floor, limits, accepted.layout)
+  proved require needless.has_no_needless_move(comparison.floor, limits, accepted.layout)
   claim before zone_rows(listed, layout, _) {
     identical(listed, comparison.floor.office) and layout == accepted.layout
   }
