@@ -133,12 +133,7 @@ fn main() -> u8 {
   options = cli.read<Options>("neighbors") catch e { return cli.report(e) }
   run(options) catch failure {
     return match failure {
-      NoPlan(e) => {
-        limit = options.max_moved.with_noun("person", "people")
-        ending = e.reason
-          else "the search may have missed one, so try another --seed or a higher --max-moved"
-        stop(1, "found no plan that keeps the rules and moves at most {limit}; {ending}")
-      }
+      NoPlan(e) => stop(1, report.no_plan(options.max_moved, e.reason))
       io.Error(e) => stop(2, "{e}")
       office_file.InvalidOffice(e) => stop(2, e.message)
       old_module.NoRoute(e) => stop(2, "no walkways lead from \"{e.first}\" to \"{e.second}\"")

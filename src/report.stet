@@ -183,3 +183,11 @@ pub fn reason_for_no_plan(floor: Floor, max_moved: Size) -> Text? {
     :needs_move(people) => "the needs move at least {people.with_commas()}"
   }
 }
+
+// The message for when no layout that was found keeps the rules.
+pub fn no_plan(max_moved: Size, reason: Text?) -> Text {
+  limit = max_moved.with_noun("person", "people")
+  ending =
+    reason else "the search may have missed one, so try another --seed or a higher --max-moved"
+  "found no plan that keeps the rules and moves at most {limit}; {ending}"
+}
