@@ -1,6 +1,7 @@
 // Keeps the needs' shortfall (see score.stet) up to date as teams move. Each figure here is a sum
 // over the needs, so a move takes out the needs that name the mover, and adds them back as they are
-// afterward.
+// afterward. An `alone` need is the one kind that also changes when a team that it doesn't name
+// moves, since any team may join or leave the one that's to be alone.
 part proofs/running_needs
 
 import ./office { Need, zone_of }
@@ -8,14 +9,14 @@ import ./score { Floor, company, count_shortfall, shortfall, swapped, unmet, wal
 
 pub type RunningNeeds {
   pub readonly total: Int,
-  // shares[team][zone] is what the team would add to the total in that zone, if no other moved.
-  shares: List<List<Int>>,
+  // burdens[team][zone] is what the team would add to the total in that zone, if no other moved.
+  burdens: List<List<Int>>,
   // corrections[a][b] is what a swap of two teams adds, beyond their two moves priced separately.
   corrections: List<List<Int>>,
 }
 
-// What a team in `zone` would add to one need's shortfall.
-spec fn share(floor: Floor, layout: [Size], need: Need, team: Int, zone: Size) -> Int {
+// A team's *burden* in a zone is what it would add to one need's shortfall there.
+spec fn burden(floor: Floor, layout: [Size], need: Need, team: Int, zone: Size) -> Int {
   if team >= layout.size { return 0 }
   match need {
     :only_in(named, zones) => if team == named and not zones.has(zone) { 1 } else { 0 }
@@ -49,15 +50,15 @@ spec fn correction(floor: Floor, layout: [Size], need: Need, a: Int, b: Int) -> 
 pub spec fn RunningNeeds.is_current(self, floor: Floor, layout: [Size]) -> Bool {
   count = floor.office.needs.size
   layout.size == floor.office.teams.size
-    and (count == 0 or @shares.size == layout.size)
+    and (count == 0 or @burdens.size == layout.size)
     and @counts(floor, layout, count)
 }
 
 // Says whether the figures are those of the first `count` needs.
 spec fn RunningNeeds.counts(self, floor: Floor, layout: [Size], count: Int) -> Bool {
   @total == unmet(floor, layout, count)
-    and (every team, row in @shares {
-      every zone, cell in row { cell == share_sum(floor, layout, team, zone, count) }
+    and (every team, row in @burdens {
+      every zone, cell in row { cell == burden_sum(floor, layout, team, zone, count) }
     })
     and every a, row in @corrections {
       every b, cell in row { cell == correction_sum(floor, layout, a, b, count) }
@@ -70,7 +71,7 @@ pub fn RunningNeeds.empty(floor: Floor) -> RunningNeeds {
   teams = if floor.office.needs.is_empty() { 0 } else { floor.office.teams.size }
   RunningNeeds {
     total: 0,
-    shares: List.filled(teams, List.filled(floor.office.zones.size, 0)),
+    burdens: List.filled(teams, List.filled(floor.office.zones.size, 0)),
     corrections: List.filled(teams, List.filled(teams, 0)),
   }
 }
@@ -104,9 +105,9 @@ fn add_where(edit row: List<Int>, amount: Int, applies: fn(Size) -> Bool) {
 pub fn RunningNeeds.add(edit self, floor: Floor, layout: [Size], need: Need, times: Int) {
   require layout.size == floor.office.teams.size, need.is_among(layout.size)
   claim @total == old @total + times * shortfall(floor, layout, need)
-  claim is_same_shape(@shares, old @shares) and every team, row in @shares {
+  claim is_same_shape(@burdens, old @burdens) and every team, row in @burdens {
     every zone, cell in row {
-      cell == (old @shares)[team][zone] + times * share(floor, layout, need, team, zone)
+      cell == (old @burdens)[team][zone] + times * burden(floor, layout, need, team, zone)
     }
   }
 
@@ -119,10 +120,10 @@ pub fn RunningNeeds.add(edit self, floor: Floor, layout: [Size], need: Need, tim
   short = count_shortfall(floor, layout, need)
   @total += times * short
   match need {
-    :only_in(team, zones) => add_where(edit @shares[team], times, zone => not zones.has(zone))
-    :never_in(team, zones) => add_where(edit @shares[team], times, zone => zones.has(zone))
+    :only_in(team, zones) => add_where(edit @burdens[team], times, zone => not zones.has(zone))
+    :never_in(team, zones) => add_where(edit @burdens[team], times, zone => zones.has(zone))
     :alone(team) => for other, zone in layout {
-      invariant is_same_shape(@shares, old @shares) and every a, row in @shares {
+      invariant is_same_shape(@burdens, old @burdens) and every a, row in @burdens {
         every at, cell in row {
           added = if a == team {
             company(layout, team, at, other)
@@ -130,7 +131,7 @@ pub fn RunningNeeds.add(edit self, floor: Floor, layout: [Size], need: Need, tim
             Int(a < other and at == layout[team])
           }
 
-          cell == (old @shares)[a][at] + times * added
+          cell == (old @burdens)[a][at] + times * added
         }
       }
 
@@ -142,15 +143,15 @@ pub fn RunningNeeds.add(edit self, floor: Floor, layout: [Size], need: Need, tim
       }
 
       if other == team { continue }
-      @shares[team][zone] += times
-      @shares[other][layout[team]] += times
+      @burdens[team][zone] += times
+      @burdens[other][layout[team]] += times
       @corrections[team][other] -= 2 * times
       @corrections[other][team] -= 2 * times
     }
     :at_most(first, second, _) | :at_least(first, second, _) => {
       (here, there) = (layout[first], layout[second])
-      add_where(edit @shares[first], times, zone => floor.is_wrong_walk(need, zone, there))
-      add_where(edit @shares[second], times, zone => floor.is_wrong_walk(need, zone, here))
+      add_where(edit @burdens[first], times, zone => floor.is_wrong_walk(need, zone, there))
+      add_where(edit @burdens[second], times, zone => floor.is_wrong_walk(need, zone, here))
 
       together =
         Int(floor.is_wrong_walk(need, here, here)) + Int(floor.is_wrong_walk(need, there, there))
@@ -168,8 +169,8 @@ pub fn RunningNeeds.after_move(self, floor: Floor, layout: [Size], team: Size, t
     unmet_after_move(floor, layout, team, to, floor.office.needs.size)
   }
 
-  if @shares.is_empty() { return @total }
-  @total + @shares[team][to] - @shares[team][layout[team]]
+  if @burdens.is_empty() { return @total }
+  @total + @burdens[team][to] - @burdens[team][layout[team]]
 }
 
 pub fn RunningNeeds.after_swap(self, floor: Floor, layout: [Size], a: Size, b: Size) -> Int {
@@ -181,7 +182,7 @@ pub fn RunningNeeds.after_swap(self, floor: Floor, layout: [Size], a: Size, b: S
     second_move_of_swap(floor, layout, a, b, count)
   }
 
-  if @shares.is_empty() { return @total }
+  if @burdens.is_empty() { return @total }
   @after_move(floor, layout, a, layout[b])
     + @after_move(floor, layout, b, layout[a])
     - @total
@@ -208,12 +209,12 @@ fn RunningNeeds.follow(
   require mover < layout.size, mover < after.size
   proved require after == layout.with_item_at(mover, after[mover])
   claim @total == old @total + shortfall(floor, after, need) - shortfall(floor, layout, need)
-  claim is_same_shape(@shares, old @shares) and every team, row in @shares {
+  claim is_same_shape(@burdens, old @burdens) and every team, row in @burdens {
     every zone, cell in row {
       cell
-        == (old @shares)[team][zone]
-          + share(floor, after, need, team, zone)
-          - share(floor, layout, need, team, zone)
+        == (old @burdens)[team][zone]
+          + burden(floor, after, need, team, zone)
+          - burden(floor, layout, need, team, zone)
     }
   }
 
@@ -230,11 +231,13 @@ fn RunningNeeds.follow(
     @add(floor, layout, need, -1)
     @add(floor, after, need, 1)
   } else if need is :alone(team) {
+    // The named team would have less company in the zone that's left, and more in the new one. Only
+    // that and the total change, so there's no call to count the need again over every team.
     (left, to) = (layout[mover], after[mover])
     proof company_after_move(layout, mover, to, team, layout.size)
     @total += Int(to == layout[team]) - Int(left == layout[team])
-    @shares[team][left] -= 1
-    @shares[team][to] += 1
+    @burdens[team][left] -= 1
+    @burdens[team][to] += 1
   }
 }
 
@@ -249,15 +252,15 @@ pub fn RunningNeeds.record_move(edit self, floor: Floor, layout: [Size], mover: 
   spec count = floor.office.needs.size
   for done, need in floor.office.needs {
     // The needs that are done count as they are after the move, and the rest as they were before.
-    invariant @shares.size == old @shares.size
+    invariant @burdens.size == old @burdens.size
     invariant @total
       == unmet(floor, after, done) + unmet(floor, layout, count) - unmet(floor, layout, done)
-    invariant every team, row in @shares {
+    invariant every team, row in @burdens {
       every zone, cell in row {
         cell
-          == share_sum(floor, after, team, zone, done)
-            + share_sum(floor, layout, team, zone, count)
-            - share_sum(floor, layout, team, zone, done)
+          == burden_sum(floor, after, team, zone, done)
+            + burden_sum(floor, layout, team, zone, count)
+            - burden_sum(floor, layout, team, zone, done)
       }
     }
 

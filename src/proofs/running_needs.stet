@@ -1,10 +1,10 @@
 part of running_needs
 
-// The sum of `share` over the first `count` needs.
-spec fn share_sum(floor: Floor, layout: [Size], team: Int, zone: Size, count: Int) -> Int {
+// The sum of `burden` over the first `count` needs.
+spec fn burden_sum(floor: Floor, layout: [Size], team: Int, zone: Size, count: Int) -> Int {
   if count <= 0 or count > floor.office.needs.size { return 0 }
-  share_sum(floor, layout, team, zone, count - 1)
-    + share(floor, layout, floor.office.needs[count - 1], team, zone)
+  burden_sum(floor, layout, team, zone, count - 1)
+    + burden(floor, layout, floor.office.needs[count - 1], team, zone)
 }
 
 // The same for `correction`.
@@ -34,14 +34,14 @@ proof fn company_after_move(layout: [Size], mover: Size, to: Size, team: Int, co
   if count > 0 { company_after_move(layout, mover, to, team, count - 1) }
 }
 
-// A move changes the total by as much as it changes the mover's own share.
+// A move changes the total by as much as it changes the mover's own burden.
 proof fn unmet_after_move(floor: Floor, layout: [Size], mover: Size, to: Size, count: Int) {
   require mover < layout.size, layout.size == floor.office.teams.size
   require 0 <= count <= floor.office.needs.size
   claim unmet(floor, layout.with_item_at(mover, to), count)
     == unmet(floor, layout, count)
-      + share_sum(floor, layout, mover, to, count)
-      - share_sum(floor, layout, mover, layout[mover], count)
+      + burden_sum(floor, layout, mover, to, count)
+      - burden_sum(floor, layout, mover, layout[mover], count)
 
   if count > 0 {
     unmet_after_move(floor, layout, mover, to, count - 1)
@@ -57,10 +57,10 @@ proof fn second_move_of_swap(floor: Floor, layout: [Size], a: Size, b: Size, cou
   require layout.size == floor.office.teams.size, 0 <= count <= floor.office.needs.size
 
   spec halfway = layout.with_item_at(a, layout[b])
-  claim share_sum(floor, halfway, b, layout[a], count)
-      - share_sum(floor, halfway, b, layout[b], count)
-    == share_sum(floor, layout, b, layout[a], count)
-      - share_sum(floor, layout, b, layout[b], count)
+  claim burden_sum(floor, halfway, b, layout[a], count)
+      - burden_sum(floor, halfway, b, layout[b], count)
+    == burden_sum(floor, layout, b, layout[a], count)
+      - burden_sum(floor, layout, b, layout[b], count)
       + correction_sum(floor, layout, a, b, count)
 
   if count > 0 {
