@@ -1,17 +1,22 @@
 // These tests run the real main, and the real Python module, on a simulated machine.
 import server/scenarios { CommandResult, run_command, write_file }
 import ./old_module { Seating }
-import ./samples { row_office, row_office_with }
+import ./samples {
+  row_office, row_with_noise_clash, row_with_too_few_desks, row_with_west_overfull,
+}
+import ./sketch { Sketch }
 
 const no_reason =
   "; the search may have missed one, so try another --seed or a higher --max-moved\n"
 
 fn with_tool(scene: fn()) { scenarios.run(main, autostart: false, scene) }
 
-fn plan_for(office: Str, options: Str) -> CommandResult {
-  write_file("office.json", office)
+fn plan_for_file(file: Str, options: Str) -> CommandResult {
+  write_file("office.json", file)
   run_command("office.json {options}")
 }
+
+fn plan_for(office: Sketch, options: Str) -> CommandResult { plan_for_file(office.file(), options) }
 
 test "prints the layouts' scores and the seating plan" with scenarios {
   expected = """
@@ -31,15 +36,13 @@ test "prints the layouts' scores and the seating plan" with scenarios {
 
     """
   with_tool(() => {
-    expect plan_for(row_office, "--max-moved 6") == CommandResult { stdout: expected }
+    expect plan_for(row_office(), "--max-moved 6") == CommandResult { stdout: expected }
   })
 }
 
 test "an empty zone is listed only if it has desks" with scenarios {
-  office = row_office
-    .replace(`"desks": 6`, `"desks": 12`)
-    .replace(`"desks": 4`, `"desks": 0`)
-    .replace(`"quiet"`, `"normal"`)
+  // Everyone fits in the west, and nobody minds the noise there.
+  office = row_office().with_desks("West", 12).with_desks("Middle", 0).with_noise("Legal", :normal)
   expected = """
     Zone  Desks used  Team          People  Moves from
     West    12 of 12  Sales (loud)       4
@@ -56,23 +59,20 @@ test "an empty zone is listed only if it has desks" with scenarios {
 
 test "everyone stays if nobody may move" with scenarios {
   with_tool(() => {
-    expect plan_for(row_office, "--max-moved 0").stdout
+    expect plan_for(row_office(), "--max-moved 0").stdout
       .contains("Accepted: Today\nPeople moved: 0 ")
   })
 }
 
 test "says what's broken, and shows no plan, if it finds none" with scenarios {
   with_tool(() => {
-    crowded = plan_for(row_office.replace(`"desks": 6`, `"desks": 1`), "--max-moved 12")
+    crowded = plan_for(row_with_too_few_desks(), "--max-moved 12")
     expect crowded.exit_code == 1 and not crowded.stdout.contains("Accepted")
     expect crowded.stdout.contains("broken: West has 4 people and 1 desk\n")
     expect crowded.stderr
       == "neighbors: found no plan that keeps the rules and moves at most 12 people{no_reason}"
 
-    noisy = plan_for(
-      row_office.replace(`"zone": "West"`, `"zone": "Middle"`).replace(`"desks": 4`, `"desks": 7`),
-      "--max-moved 1",
-    )
+    noisy = plan_for(row_with_noise_clash(), "--max-moved 1")
     expect noisy.exit_code == 1
     expect noisy.stdout.contains("broken: Legal (quiet) borders Sales (loud)\n")
   })
@@ -81,7 +81,7 @@ test "says what's broken, and shows no plan, if it finds none" with scenarios {
 test "a layout from Python that moves too many people isn't accepted" with scenarios {
   Seating.random_swaps.answer_next([0, 2, 1, 2])
   with_tool(() => {
-    output = plan_for(row_office, "--max-moved 1").stdout
+    output = plan_for(row_office(), "--max-moved 1").stdout
     expect output.contains("6  broken: too many people move") and output.contains("Accepted: Today")
   })
 }
@@ -90,7 +90,7 @@ test "nonsense from Python exits with 3" with scenarios {
   Seating.random_swaps.answer_next([0])
   stderr = "neighbors: the Python module failed: its layout doesn't give each team a zone\n"
   with_tool(() => {
-    expect plan_for(row_office, "--max-moved 1") == CommandResult { exit_code: 3, stderr }
+    expect plan_for(row_office(), "--max-moved 1") == CommandResult { exit_code: 3, stderr }
   })
 }
 
@@ -98,7 +98,7 @@ test "wrong distances from Python exit with 3, and no figure is printed" with sc
   Seating.walking_distances.answer_next([[0, 10, 10], [10, 0, 20], [10, 20, 0]])
   stderr = "neighbors: the Python module failed: its distances aren't the shortest walks\n"
   with_tool(() => {
-    expect plan_for(row_office, "--max-moved 6") == CommandResult { exit_code: 3, stderr }
+    expect plan_for(row_office(), "--max-moved 6") == CommandResult { exit_code: 3, stderr }
   })
 }
 
@@ -106,30 +106,27 @@ test "a mistake in the input exits with 2" with scenarios {
   with_tool(() => {
     expect run_command("x --max-moved 1")
       == CommandResult { exit_code: 2, stderr: "neighbors: \"x\": no such file or folder\n" }
-    expect plan_for(
-      row_office.replace(`["Middle", "East"],`, `["Middle", "West"],`),
-      "--max-moved 1",
-    )
-      == CommandResult {
-        exit_code: 2,
-        stderr: "neighbors: no walkways lead from \"West\" to \"East\"\n",
-      }
+    cut_off = sketch.zones([("West", 6), ("Middle", 4), ("East", 5)]).walkway("West", "Middle", 10)
+    expect plan_for(cut_off, "--max-moved 1") == CommandResult {
+      exit_code: 2,
+      stderr: "neighbors: no walkways lead from \"West\" to \"East\"\n",
+    }
 
-    expect plan_for("[", "--max-moved 1").exit_code == 2
-    expect plan_for(row_office, "--max-moved -1").exit_code == 2
-    expect plan_for(row_office, "").exit_code == 2
+    expect plan_for_file("[", "--max-moved 1").exit_code == 2
+    expect plan_for(row_office(), "--max-moved -1").exit_code == 2
+    expect plan_for(row_office(), "").exit_code == 2
   })
 }
 
 test "an empty office has an empty plan" with scenarios {
   empty = `{"zones": [], "walkways": [], "borders": [], "teams": [], "contacts": []}`
   with_tool(() => {
-    expect plan_for(empty, "--max-moved 5").stdout.contains("People moved: 0 of 0 ")
+    expect plan_for_file(empty, "--max-moved 5").stdout.contains("People moved: 0 of 0 ")
   })
 }
 
 test "an overfull zone is mended, even though that means more walking" with scenarios {
-  crowded = row_office.replace(`3, "zone": "East"`, `3, "zone": "West"`)
+  crowded = row_with_west_overfull()
   with_tool(() => {
     output = plan_for(crowded, "--max-moved 3").stdout
     expect output.lines()[1..3] == [
@@ -155,7 +152,7 @@ test "the largest numbers that a file may hold give exact figures" with scenario
     }
     `
   with_tool(() => {
-    output = plan_for(huge, "--max-moved 1 --steps 500 --swaps 10").stdout
+    output = plan_for_file(huge, "--max-moved 1 --steps 500 --swaps 10").stdout
     expect output.lines()[1..3] == [
       "Today         72,057,594,037,927,936             0  kept",
       "Tabu search                        0             1  kept",
@@ -191,14 +188,14 @@ test "a team isn't told to move if it could as well stay" with scenarios {
     }
     `
   with_tool(() => {
-    output = plan_for(office, "--max-moved 39 --steps 1 --swaps 200").stdout
+    output = plan_for_file(office, "--max-moved 39 --steps 1 --swaps 200").stdout
     expect output.lines()[3] == "Random swaps          1,650             8  kept"
     expect output.contains("Accepted: Random swaps\nPeople moved: 8 of 39 ")
   })
 }
 
 test "the random swaps don't know the needs, but are judged by them" with scenarios {
-  office = row_office_with(`{"team": "Support", "only_in": ["East", "West"]}`)
+  office = row_office().need(`{"team": "Support", "only_in": ["East", "West"]}`)
   with_tool(() => {
     output = plan_for(office, "--max-moved 6 --steps 0").stdout
     expect output.lines()[3]
@@ -252,7 +249,7 @@ test "a team that has to stay is joined by the one it works with" with scenarios
 
     """
   with_tool(() => {
-    expect plan_for(wing([10, 6, 6, 9], lists), "--max-moved 9 --swaps 0")
+    expect plan_for_file(wing([10, 6, 6, 9], lists), "--max-moved 9 --swaps 0")
       == CommandResult { stdout }
   })
 }
@@ -287,7 +284,7 @@ test "a need that today breaks is mended, even with more walking" with scenarios
 
     """
   with_tool(() => {
-    expect plan_for(wing([9, 6, 6, 5], lists), "--max-moved 3 --swaps 0")
+    expect plan_for_file(wing([9, 6, 6, 5], lists), "--max-moved 3 --swaps 0")
       == CommandResult { stdout }
   })
 }
@@ -327,7 +324,7 @@ test "two tied teams move together" with scenarios {
 
     """
   with_tool(() => {
-    expect plan_for(wing([9, 7, 4, 7], lists), "--max-moved 7 --swaps 0")
+    expect plan_for_file(wing([9, 7, 4, 7], lists), "--max-moved 7 --swaps 0")
       == CommandResult { stdout }
   })
 }
@@ -361,7 +358,7 @@ test "teams that work together are kept as far apart as a need says" with scenar
 
     """
   with_tool(() => {
-    expect plan_for(wing([10, 4, 4, 4], lists), "--max-moved 10 --swaps 0")
+    expect plan_for_file(wing([10, 4, 4, 4], lists), "--max-moved 10 --swaps 0")
       == CommandResult { stdout }
   })
 }
@@ -410,7 +407,7 @@ test "all of a team's needs apply, and the table lists them in order" with scena
 
     """
   with_tool(() => {
-    expect plan_for(wing([12, 8, 8, 6], lists), "--max-moved 13 --swaps 0")
+    expect plan_for_file(wing([12, 8, 8, 6], lists), "--max-moved 13 --swaps 0")
       == CommandResult { stdout }
   })
 }
@@ -443,7 +440,7 @@ test "there's no plan if the needs move more people than allowed" with scenarios
   stderr = "neighbors: found no plan that keeps the rules and moves at most 6 people; "
     + "the needs move at least 7\n"
   with_tool(() => {
-    expect plan_for(wing([10, 6, 6, 6], lists), "--max-moved 6 --swaps 0 --steps 0")
+    expect plan_for_file(wing([10, 6, 6, 6], lists), "--max-moved 6 --swaps 0 --steps 0")
       == CommandResult { exit_code: 1, stdout, stderr }
   })
 }
@@ -467,7 +464,7 @@ test "there's no plan if no zone that a team may use seats it" with scenarios {
   stderr = "neighbors: found no plan that keeps the rules and moves at most 5 people; "
     + "no zone that Lab may use seats 9\n"
   with_tool(() => {
-    expect plan_for(wing([10, 6, 6, 6], lists), "--max-moved 5 --swaps 0 --steps 0")
+    expect plan_for_file(wing([10, 6, 6, 6], lists), "--max-moved 5 --swaps 0 --steps 0")
       == CommandResult { exit_code: 1, stdout, stderr }
   })
 }
@@ -480,7 +477,7 @@ test "a need that names an unknown zone exits with 2" with scenarios {
     `
   stderr = "neighbors: needs[0] names an unknown zone, \"Basement\"\n"
   with_tool(() => {
-    expect plan_for(wing([10, 6, 6, 6], lists), "--max-moved 4 --swaps 0")
+    expect plan_for_file(wing([10, 6, 6, 6], lists), "--max-moved 4 --swaps 0")
       == CommandResult { exit_code: 2, stderr }
   })
 }
@@ -503,7 +500,7 @@ test "the needs' numbers and the reasons' have thousands commas" with scenarios 
   )
   office = wing([1200, desks, 0, 3], lists).replace(`"meters": 20}`, `"meters": 2000}`)
   with_tool(() => {
-    outcome = plan_for(office, "--max-moved 9 --steps 10 --swaps 0")
+    outcome = plan_for_file(office, "--max-moved 9 --steps 10 --swaps 0")
     expect outcome.stderr.ends_with(reason)
     expect outcome.stdout.lines()[7..] == [
       "Lab at most 1,000 m from Legal   2,025 m (broken)",
@@ -515,7 +512,7 @@ test "the needs' numbers and the reasons' have thousands commas" with scenarios 
 test "needs that contradict each other just leave no plan" with scenarios {
   needs = `{"team": "Legal", "alone": true}, {"between": ["Legal", "Design"], "max_meters": 0}`
   with_tool(() => {
-    outcome = plan_for(row_office_with(needs), "--max-moved 12")
+    outcome = plan_for(row_office().need(needs), "--max-moved 12")
     expect outcome.exit_code == 1
     expect outcome.stderr
       == "neighbors: found no plan that keeps the rules and moves at most 12 people{no_reason}"
@@ -557,7 +554,7 @@ test "a move that saves too little for its people is left out" with scenarios {
 
     """
   with_tool(() => {
-    expect plan_for(wing([14, 6, 14, 6], lists), "--max-moved 7 --swaps 0 --min-saving 20")
+    expect plan_for_file(wing([14, 6, 14, 6], lists), "--max-moved 7 --swaps 0 --min-saving 20")
       == CommandResult { stdout }
   })
 }
@@ -596,8 +593,10 @@ test "a move that saves exactly enough is kept" with scenarios {
 
     """
   with_tool(() => {
-    expect plan_for(wing([14, 6, 14, 6], two_savings), "--max-moved 7 --swaps 0 --min-saving 20")
-      == CommandResult { stdout }
+    expect plan_for_file(
+      wing([14, 6, 14, 6], two_savings),
+      "--max-moved 7 --swaps 0 --min-saving 20",
+    ) == CommandResult { stdout }
   })
 }
 
@@ -620,8 +619,10 @@ test "today is accepted if no move saves enough" with scenarios {
 
     """
   with_tool(() => {
-    expect plan_for(wing([14, 6, 14, 6], two_savings), "--max-moved 7 --swaps 0 --min-saving 251")
-      == CommandResult { stdout }
+    expect plan_for_file(
+      wing([14, 6, 14, 6], two_savings),
+      "--max-moved 7 --swaps 0 --min-saving 251",
+    ) == CommandResult { stdout }
   })
 }
 
@@ -659,7 +660,7 @@ test "two teams that follow each other both stay if they save too little togethe
 
     """
   with_tool(() => {
-    expect plan_for(wing([22, 9, 14, 3], lists), "--max-moved 12 --swaps 0 --min-saving 10")
+    expect plan_for_file(wing([22, 9, 14, 3], lists), "--max-moved 12 --swaps 0 --min-saving 10")
       == CommandResult { stdout }
   })
 }
@@ -697,7 +698,7 @@ test "leaving out one move can leave the next too little to save" with scenarios
 
     """
   with_tool(() => {
-    expect plan_for(wing([25, 12, 4, 4], lists), "--max-moved 12 --swaps 0 --min-saving 10")
+    expect plan_for_file(wing([25, 12, 4, 4], lists), "--max-moved 12 --swaps 0 --min-saving 10")
       == CommandResult { stdout }
   })
 }
@@ -734,7 +735,7 @@ test "the random swaps' moves have to save enough too" with scenarios {
 
     """
   with_tool(() => {
-    expect plan_for(wing([18, 4, 17, 4], lists), "--max-moved 7 --steps 0 --min-saving 10")
+    expect plan_for_file(wing([18, 4, 17, 4], lists), "--max-moved 7 --steps 0 --min-saving 10")
       == CommandResult { stdout }
   })
 }
@@ -743,15 +744,15 @@ test "a bad least saving is refused as bad steps are" with scenarios {
   value = each("-5", "1.5", "far", "72057594037927937")
   office = wing([14, 6, 14, 6], two_savings)
   with_tool(() => {
-    refused = plan_for(office, "--max-moved 7 --swaps 0 --min-saving {value}")
-    stderr = plan_for(office, "--max-moved 7 --swaps 0 --steps {value}").stderr
+    refused = plan_for_file(office, "--max-moved 7 --swaps 0 --min-saving {value}")
+    stderr = plan_for_file(office, "--max-moved 7 --swaps 0 --steps {value}").stderr
       .replace("--steps", "--min-saving")
     expect refused == CommandResult { exit_code: 2, stderr } and stderr.contains("min-saving")
   })
 }
 
 test "a layout that breaks a need is shown without its small moves too" with scenarios {
-  office = row_office_with(`{"team": "Legal", "never_in": ["East"]}`)
+  office = row_office().need(`{"team": "Legal", "never_in": ["East"]}`)
   (min_saving, figures) = each((16, " 80             6"), (17, "180             0"))
   with_tool(() => {
     outcome = plan_for(office, "--max-moved 6 --steps 0 --min-saving {min_saving}")
@@ -810,7 +811,7 @@ test "teams with no contacts don't keep two others from moving together" with sc
 
     """
   with_tool(() => {
-    expect plan_for(roomy_office, "--max-moved 30 --swaps 0") == CommandResult { stdout }
+    expect plan_for_file(roomy_office, "--max-moved 30 --swaps 0") == CommandResult { stdout }
   })
 }
 
@@ -846,7 +847,7 @@ test "teams with a trip a week don't keep two others from moving together" with 
 
     """
   with_tool(() => {
-    expect plan_for(office, "--max-moved 30 --swaps 0") == CommandResult { stdout }
+    expect plan_for_file(office, "--max-moved 30 --swaps 0") == CommandResult { stdout }
   })
 }
 
@@ -899,7 +900,7 @@ test "teams with no contacts don't make the plan move more people" with scenario
 
     """
   with_tool(() => {
-    expect plan_for(office, "--max-moved 28 --swaps 0") == CommandResult { stdout }
+    expect plan_for_file(office, "--max-moved 28 --swaps 0") == CommandResult { stdout }
   })
 }
 
@@ -951,8 +952,8 @@ test "a small office gets its plan of three moves, at a tight limit" with scenar
 
     """
   with_tool(() => {
-    expect plan_for(tight_office, "--max-moved 37 --swaps 0") == CommandResult { stdout }
-    expect plan_for(tight_office, "--max-moved 46 --swaps 0").exit_code == 0
+    expect plan_for_file(tight_office, "--max-moved 37 --swaps 0") == CommandResult { stdout }
+    expect plan_for_file(tight_office, "--max-moved 46 --swaps 0").exit_code == 0
   })
 }
 
@@ -969,7 +970,7 @@ test "with no plan and no reason, it says that the search may have missed one" w
     """
   stderr = "neighbors: found no plan that keeps the rules and moves at most 36 people{no_reason}"
   with_tool(() => {
-    expect plan_for(tight_office, "--max-moved 36 --steps 0 --swaps 0")
+    expect plan_for_file(tight_office, "--max-moved 36 --steps 0 --swaps 0")
       == CommandResult { exit_code: 1, stdout, stderr }
   })
 }
@@ -1028,7 +1029,7 @@ test "moves that save too little all together are all left out" with scenarios {
 
     """
   with_tool(() => {
-    expect plan_for(ring_office, "--max-moved 30 --swaps 0 --min-saving 21")
+    expect plan_for_file(ring_office, "--max-moved 30 --swaps 0 --min-saving 21")
       == CommandResult { stdout }
   })
 }
@@ -1058,7 +1059,7 @@ test "moves that save exactly enough all together are kept" with scenarios {
 
     """
   with_tool(() => {
-    expect plan_for(ring_office, "--max-moved 30 --swaps 0 --min-saving 20")
+    expect plan_for_file(ring_office, "--max-moved 30 --swaps 0 --min-saving 20")
       == CommandResult { stdout }
   })
 }
@@ -1109,7 +1110,7 @@ test "a move that adds walking doesn't take a good one with it" with scenarios {
 
     """
   with_tool(() => {
-    expect plan_for(office, "--max-moved 12 --steps 0 --swaps 200{option}")
+    expect plan_for_file(office, "--max-moved 12 --steps 0 --swaps 200{option}")
       == CommandResult { stdout }
   })
 }

@@ -1,12 +1,13 @@
 import random
-import ./office { Team, Walkway, Zone }
-import ./office_file
-import ./pair_table { PairTable }
-import ./samples { measured, row_floor, row_office, row_office_with }
+import ./samples {
+  measured, row_floor, row_office, row_with_noise_clash, row_with_room_by_sales,
+  row_with_west_overfull,
+}
+import ./sketch { Sketch }
 
 // The teams are Sales, Design, Support and Legal, and today's layout is [0, 1, 2, 2].
 test "a move that saves no walking is left out, and one that does is kept" {
-  floor = measured(office_file.parse(row_office.replace(`"desks": 6`, `"desks": 7`)))
+  floor = row_with_room_by_sales().floor()
   expect trimmed(floor, Limits { max_moved: 6 }, [0, 2, 0, 2]) == [0, 1, 0, 2]
 }
 
@@ -15,18 +16,18 @@ test "a move that makes room for a useful one is kept" {
 }
 
 test "two teams that trade full zones for nothing both stay" {
-  floor = measured(office_file.parse(row_office.replace(`"trips": 5`, `"trips": 0`)))
+  floor = row_office().with_trips("Sales", "Support", 0).floor()
   expect trimmed(floor, Limits { max_moved: 6 }, [0, 2, 1, 2]) == [0, 1, 2, 2]
 }
 
 test "a move that mends a rule is kept, though it adds walking" {
-  floor = measured(office_file.parse(row_office.replace(`3, "zone": "East"`, `3, "zone": "West"`)))
+  floor = row_with_west_overfull().floor()
   expect trimmed(floor, Limits { max_moved: 3 }, [0, 1, 2, 2]) == [0, 1, 2, 2]
 }
 
 // Support joins Sales, which saves 150 meters, or 50 for each of its people.
 test "a move has to save the least for each person, and exactly that is enough" {
-  floor = measured(office_file.parse(row_office.replace(`"desks": 6`, `"desks": 7`)))
+  floor = row_with_room_by_sales().floor()
   expect trimmed(floor, Limits { max_moved: 6, min_saving: 50 }, [0, 1, 0, 2]) == [0, 1, 0, 2]
   expect trimmed(floor, Limits { max_moved: 6, min_saving: 51 }, [0, 1, 0, 2]) == [0, 1, 2, 2]
 }
@@ -38,70 +39,66 @@ test "two teams that can only stay together are weighed by the people in both" {
 }
 
 test "a move that desks, noise or a need calls for is kept, however little it saves" {
-  roomy = row_office.replace(`"desks": 4`, `"desks": 7`)
   (office, layout) = each(
-    (row_office.replace(`3, "zone": "East"`, `3, "zone": "West"`), [0, 1, 2, 2]),
-    (roomy.replace(`4, "zone": "West"`, `4, "zone": "Middle"`), [0, 1, 2, 2]),
-    (
-      row_office_with(`{"team": "Legal", "alone": true}`).replace(`"desks": 4`, `"desks": 6`),
-      [0, 1, 1, 2],
-    ),
+    (row_with_west_overfull(), [0, 1, 2, 2]),
+    (row_with_noise_clash(), [0, 1, 2, 2]),
+    // Support has to leave Legal, and there's room for it by Design.
+    (row_office().need(`{"team": "Legal", "alone": true}`).with_desks("Middle", 6), [0, 1, 1, 2]),
   )
 
   // It's kept too in a layout that breaks another rule, which here is the move limit.
   max_moved = each(6, 0)
-  floor = measured(office_file.parse(office))
+  floor = office.floor()
   proposed = layout.map(zone => Size(zone))
   expect proposed != floor.office.today()
   expect trimmed(floor, Limits { max_moved, min_saving: 1000 }, proposed) == proposed
 }
 
 test "the largest least saving, times a team of many, doesn't overflow" {
-  huge = row_office
-    .replace(`"desks": 6`, `"desks": 1000000004`)
-    .replace(`"desks": 5`, `"desks": 1000000002`)
-    .replace(`3, "zone": "East"`, `1000000000, "zone": "East"`)
-  floor = measured(office_file.parse(huge))
+  // A billion people sit in the east, and could join Sales.
+  floor = row_office()
+    .with_people("Support", 1_000_000_000)
+    .with_desks("East", 1_000_000_002)
+    .with_desks("West", 1_000_000_004)
+    .floor()
   expect trimmed(floor, Limits { max_moved: 1 << 56, min_saving: 1 << 56 }, [0, 1, 0, 2])
     == [0, 1, 2, 2]
 }
 
-// Three zones in a row, 10 meters apart, with these desks. Each team is its people and today's
-// zone, and each contact is two teams and their trips.
-fn row_of(desks: [Size], teams: [(Size, Size)], contacts: [(Size, Size, Size)]) -> Floor {
-  var trips = PairTable(teams.size), borders = PairTable(3)
-  for (a, b, count) in contacts { trips.set(a, b, count) }
-  for zone in 0..3 { borders.set(zone, zone, 1) }
-  measured(Office {
-    zones: desks.map(count => Zone { name: "Zone", desks: count }),
-    teams: teams.map(((people, today)) => Team { name: "Team", people, noise: :normal, today }),
-    walkways: [
-      Walkway { first: 0, second: 1, meters: 10 },
-      Walkway { first: 1, second: 2, meters: 10 },
-    ],
-    borders,
-    trips,
-  })
+// Three zones in a row, 10 meters apart, with these desks.
+fn even_row(west: Size, middle: Size, east: Size) -> Sketch {
+  sketch.zones([("West", west), ("Middle", middle), ("East", east)]).in_a_row(meters: [10, 10])
 }
 
-// One team of 1 saves 100 meters, and one of 9 saves 10. Together they'd fall short too.
+// Mail's move saves 100 meters, and Apps' 10. Together they'd fall short too.
 test "a move that falls short by itself doesn't take a good one with it" {
-  floor = row_of([20, 20, 20], [(1, 1), (9, 1), (5, 0)], [(0, 2, 10), (1, 2, 1)])
+  floor = even_row(20, 20, 20)
+    .team("Mail", 1, "Middle")
+    .team("Apps", 9, "Middle")
+    .team("Product", 5, "West")
+    .contact("Mail", "Product", trips: 10)
+    .contact("Apps", "Product", trips: 1)
+    .floor()
   expect trimmed(floor, Limits { max_moved: 10, min_saving: 20 }, [0, 0, 0]) == [0, 1, 0]
 }
 
-// Teams 1 and 2 trade zones for nothing, and team 0 saves 20 meters. If it stayed first, it would
-// take the desks that team 1 needs to go back.
+// Data and Legal trade zones for nothing, and Apps saves 20 meters. If it stayed first, it would
+// take the desks that Data needs to go back.
 test "a least saving doesn't keep a move that a run without it leaves out" {
-  floor = row_of([4, 3, 9], [(2, 0), (3, 0), (2, 1), (5, 2)], [(0, 3, 1)])
+  floor = even_row(4, 3, 9)
+    .team("Apps", 2, "West")
+    .team("Data", 3, "West")
+    .team("Legal", 2, "Middle")
+    .team("Product", 5, "East")
+    .contact("Apps", "Product", trips: 1)
+    .floor()
   expect trimmed(floor, Limits { max_moved: 7 }, [2, 1, 0, 2]) == [2, 0, 1, 2]
   expect trimmed(floor, Limits { max_moved: 7, min_saving: 20 }, [2, 1, 0, 2]) == [2, 0, 1, 2]
 }
 
 // Legal breaks its need either way. Support's move saves 50 meters a person, and Design's nothing.
 test "a layout that stays broken loses its small moves too, but only with a least saving" {
-  office = row_office_with(`{"team": "Legal", "never_in": ["East"]}`)
-  floor = measured(office_file.parse(office.replace(`"desks": 6`, `"desks": 7`)))
+  floor = row_with_room_by_sales().need(`{"team": "Legal", "never_in": ["East"]}`).floor()
   expect trimmed(floor, Limits { max_moved: 6 }, [0, 2, 0, 2]) == [0, 2, 0, 2]
   expect trimmed(floor, Limits { max_moved: 6, min_saving: 50 }, [0, 2, 0, 2]) == [0, 1, 0, 2]
   expect trimmed(floor, Limits { max_moved: 6, min_saving: 51 }, [0, 2, 0, 2]) == [0, 1, 2, 2]
@@ -124,15 +121,19 @@ test "a least saving only leaves more moves out of the layout that a run without
   }
 }
 
-// Teams 0, 1 and 2 fill the zones, and each moves one along, so no one or two of them could stay.
+// Three teams fill the zones, and each moves one along, so no one or two of them could stay.
 // That saves 60 meters, or 10 for each person.
 test "the moves that are left are weighed all together, unless today breaks a rule" {
-  teams: List<(Size, Size)> = [(2, 0), (2, 1), (2, 2)]
-  floor = row_of([2, 2, 2], teams, [(0, 2, 6)])
+  full = even_row(2, 2, 2)
+    .team("Apps", 2, "West")
+    .team("Data", 2, "Middle")
+    .team("Product", 2, "East")
+    .contact("Apps", "Product", trips: 6)
+  floor = full.floor()
   expect trimmed(floor, Limits { max_moved: 6, min_saving: 10 }, [1, 2, 0]) == [1, 2, 0]
   expect trimmed(floor, Limits { max_moved: 6, min_saving: 11 }, [1, 2, 0]) == [0, 1, 2]
 
-  broken = measured(Office { ..floor.office, needs: [:never_in(0, Set.of([Size(0)]))] })
+  broken = full.need(`{"team": "Apps", "never_in": ["West"]}`).floor()
   expect trimmed(broken, Limits { max_moved: 6, min_saving: 11 }, [1, 2, 0]) == [1, 2, 0]
 }
 

@@ -1,13 +1,40 @@
-import ./samples { five_needs, row_office, row_office_with }
+import ./samples { five_needs }
 
-// Returns the message for the sample office after one edit.
+// These tests are about the file's text, so they edit it, where other modules' tests use a Sketch.
+const sample_file = `
+  {
+    "zones": [
+      {"name": "West", "desks": 6}, {"name": "Middle", "desks": 4}, {"name": "East", "desks": 5}
+    ],
+    "walkways": [
+      {"between": ["West", "Middle"], "meters": 10}, {"between": ["Middle", "East"], "meters": 20}
+    ],
+    "borders": [["West", "Middle"], ["Middle", "East"]],
+    "teams": [
+      {"name": "Sales", "people": 4, "zone": "West", "noise": "loud"},
+      {"name": "Design", "people": 3, "zone": "Middle"},
+      {"name": "Support", "people": 3, "zone": "East"},
+      {"name": "Legal", "people": 2, "zone": "East", "noise": "quiet"}
+    ],
+    "contacts": [
+      {"between": ["Sales", "Support"], "trips": 5}, {"between": ["Sales", "Legal"], "trips": 1}
+    ]
+  }
+  `
+
+// The same file, with these entries as its needs.
+fn sample_file_with(needs: Str) -> Text {
+  sample_file.replace(`"contacts":`, "\"needs\": [{needs}], \"contacts\":")
+}
+
+// Returns the message for the sample file after one edit.
 fn refusal(written: Str, changed_to: Str) -> Text {
-  _ = parse(row_office.replace(written, changed_to)) catch e { return e.message }
+  _ = parse(sample_file.replace(written, changed_to)) catch e { return e.message }
   "accepted"
 }
 
 test "names become numbers, and each zone borders itself" {
-  parsed = parse(row_office)
+  parsed = parse(sample_file)
   expect parsed.today() == [0, 1, 2, 2]
   expect parsed.teams.map(team => team.noise) == [:loud, :normal, :normal, :quiet]
   expect parsed.walkways[1] == Walkway { first: 1, second: 2, meters: 20 }
@@ -16,7 +43,7 @@ test "names become numbers, and each zone borders itself" {
 }
 
 test "trips that are listed in both directions are added up" {
-  parsed = parse(row_office.replace(`["Sales", "Legal"]`, `["Support", "Sales"]`))
+  parsed = parse(sample_file.replace(`["Sales", "Legal"]`, `["Support", "Sales"]`))
   expect parsed.trips.rows[0] == [0, 0, 6, 0]
 }
 
@@ -48,7 +75,7 @@ test "a number that's out of range is refused" {
 }
 
 test "a damaged file is read or refused, and never panics" (position: u16, new_byte: u8?) {
-  whole: Text = if each(false, true) { row_office_with(five_needs) } else { row_office }
+  whole: Text = if each(false, true) { sample_file_with(five_needs) } else { sample_file }
   var source = copy whole.bytes
   index = Int(position) % source.size
   if new_byte is some(byte) { source[index] = byte } else { source.truncate(index) }
@@ -84,7 +111,7 @@ test "a total may be 2^56, and no more" {
 
 // Returns the message for an entry that follows a good one.
 fn need_refusal(entry: Str) -> Text {
-  _ = parse(row_office_with(`{"team": "Sales", "alone": true}, ` + entry)) catch e {
+  _ = parse(sample_file_with(`{"team": "Sales", "alone": true}, ` + entry)) catch e {
     return e.message
   }
 
@@ -92,14 +119,14 @@ fn need_refusal(entry: Str) -> Text {
 }
 
 test "each kind of need is read, and the list may be empty or absent" {
-  expect parse(row_office_with(five_needs)).needs == [
+  expect parse(sample_file_with(five_needs)).needs == [
     :only_in(3, Set.of([Size(2), 0])),
     :never_in(1, Set.of([Size(1), 0])),
     :alone(2),
     :at_most(2, 0, 10),
     :at_least(0, 3, 30),
   ]
-  expect parse(row_office_with("")).needs.is_empty() and parse(row_office).needs.is_empty()
+  expect parse(sample_file_with("")).needs.is_empty() and parse(sample_file).needs.is_empty()
 }
 
 test "a need's names have to be known, different, and at least one" {

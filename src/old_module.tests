@@ -1,8 +1,8 @@
-import ./office_file
-import ./samples { random_office, row_floor, row_office }
+import ./office { Noise }
+import ./samples { measured, random_office, row_floor, row_office }
 
 test "Python measures the walks" {
-  expect distances(office_file.parse(row_office)).rows == [[0, 10, 30], [10, 0, 20], [30, 20, 0]]
+  expect distances(row_office().office()).rows == [[0, 10, 30], [10, 0, 20], [30, 20, 0]]
 }
 
 test "Python's distances match Floyd and Warshall's" (seed: u64) {
@@ -28,7 +28,7 @@ test "Python's distances match Floyd and Warshall's" (seed: u64) {
 }
 
 test "a zone that's cut off is named" {
-  var sample = office_file.parse(row_office)
+  var sample = row_office().office()
   sample.walkways.truncate(1)
   expect distances(sample) fails NoRoute { first: "West", second: "East" }
 }
@@ -48,13 +48,13 @@ test "distances that aren't the shortest walks are refused" {
     [[0, 10, none], [10, 0, 20], [none, 20, 0]],  // a route that was missed
   ]
   Seating.walking_distances.answer_next(answers[each(0..5)])
-  expect distances(office_file.parse(row_office)) fails ModuleFault {
+  expect distances(row_office().office()) fails ModuleFault {
     message: "its distances aren't the shortest walks",
   }
 }
 
 test "a made-up distance to a zone that's cut off is refused" {
-  var sample = office_file.parse(row_office)
+  var sample = row_office().office()
   sample.walkways.truncate(1)
   Seating.walking_distances.answer_next([[0, 10, 30], [10, 0, 20], [30, 20, 0]])
   expect distances(sample) fails ModuleFault { .. }
@@ -67,9 +67,9 @@ test "Python swaps Design with Support, if six people may move" {
 
 test "Python is told who's quiet and who's loud" {
   // With these desks and trips, only the noise keeps Legal from swapping with Design.
-  tempting = row_office.replace(`"desks": 5`, `"desks": 6`)
-  for (noise, expected) in [("quiet", [0, 1, 2, 2]), ("normal", [0, 2, 2, 1])] {
-    floor = samples.measured(office_file.parse(tempting.replace("quiet", noise)))
+  tempting = row_office().with_desks("East", 6)
+  for (noise, expected) in [(Noise.quiet, [0, 1, 2, 2]), (:normal, [0, 2, 2, 1])] {
+    floor = tempting.with_noise("Legal", noise).floor()
     expect random_swaps(floor, max_moved: 5, tries: 100, seed: 1) == expected
   }
 }

@@ -1,5 +1,4 @@
-import ./office_file
-import ./samples { measured, row_floor, row_floor_with, row_office }
+import ./samples { row_floor, row_office, row_with_room_by_sales }
 
 // The teams are Sales (loud), Design, Support and Legal (quiet).
 test "each rule is checked, and a layout may meet a limit exactly" {
@@ -20,7 +19,7 @@ test "a layout that breaks a rule loses, however little walking it has" {
 }
 
 test "today's layout wins a tie" {
-  floor = measured(office_file.parse(row_office.replace(`"desks": 6`, `"desks": 7`)))
+  floor = row_with_room_by_sales().floor()
   var comparison = Comparison(floor, max_moved: 6)
   comparison.add(:tabu_search, [0, 0, 2, 2])
   expect comparison.candidates[1].breach is none
@@ -28,7 +27,7 @@ test "today's layout wins a tie" {
 }
 
 test "a tie in walking goes to the layout that moves fewer people, whichever is listed first" {
-  floor = measured(office_file.parse(row_office.replace(`"desks": 6`, `"desks": 7`)))
+  floor = row_with_room_by_sales().floor()
 
   // Support joins Sales in both. Design works with nobody, so moving it too saves no walking.
   fewer: List<Size> = [0, 1, 0, 2]
@@ -50,17 +49,21 @@ test "a tie in both walking and people moved goes to the layout that's listed fi
 }
 
 test "nothing is accepted if every layout breaks a rule" {
-  floor = measured(office_file.parse(row_office.replace(`"desks": 6`, `"desks": 3`)))
+  // Sales has a desk too few.
+  floor = row_office().with_desks("West", 3).floor()
   expect Comparison(floor, max_moved: 6).accepted() is none
 }
 
 test "the rule that's named is the first of desks, noise, the needs as listed and the limit" {
-  row = row_floor_with(`{"team": "Design", "never_in": ["West"]}, {"team": "Sales", "alone": true}`)
+  row = row_office()
+    .need(`{"team": "Design", "never_in": ["West"]}, {"team": "Sales", "alone": true}`)
+    .floor()
   expect first_breach(row, [0, 0, 2, 2], max_moved: 0) == :overfull(0)
   expect first_breach(row, [0, 1, 2, 0], max_moved: 0) == :noisy(3, 0)
   expect first_breach(row, [2, 0, 1, 0], max_moved: 0) == :unmet(0)
   expect first_breach(row, [0, 2, 1, 2], max_moved: 0) == :moves_too_many
-  expect first_breach(row_floor_with(samples.five_needs), [0, 1, 2, 2], max_moved: 0) == :unmet(1)
+  expect first_breach(row_office().need(samples.five_needs).floor(), [0, 1, 2, 2], max_moved: 0)
+    == :unmet(1)
 }
 
 test "a walk may be exactly as long as a need says" {

@@ -1,37 +1,39 @@
 // Offices that several modules' tests share.
 import random
 import ./office { Need, Noise, Office, Team, Walkway, Zone }
-import ./office_file
 import ./old_module
 import ./pair_table { PairTable }
 import ./score { Floor }
+import ./sketch { Sketch }
 
-// Three zones in a row. Sales and Support work together, but sit at the two ends.
-pub const row_office = `
-  {
-    "zones": [
-      {"name": "West", "desks": 6}, {"name": "Middle", "desks": 4}, {"name": "East", "desks": 5}
-    ],
-    "walkways": [
-      {"between": ["West", "Middle"], "meters": 10}, {"between": ["Middle", "East"], "meters": 20}
-    ],
-    "borders": [["West", "Middle"], ["Middle", "East"]],
-    "teams": [
-      {"name": "Sales", "people": 4, "zone": "West", "noise": "loud"},
-      {"name": "Design", "people": 3, "zone": "Middle"},
-      {"name": "Support", "people": 3, "zone": "East"},
-      {"name": "Legal", "people": 2, "zone": "East", "noise": "quiet"}
-    ],
-    "contacts": [
-      {"between": ["Sales", "Support"], "trips": 5}, {"between": ["Sales", "Legal"], "trips": 1}
-    ]
-  }
-  `
-
-// The same office, with these entries as its needs.
-pub fn row_office_with(needs: Str) -> Text {
-  row_office.replace(`"contacts":`, "\"needs\": [{needs}], \"contacts\":")
+// Three zones in a row. Sales and Support work together, but sit at the two ends. Today's layout
+// is [0, 1, 2, 2].
+pub fn row_office() -> Sketch {
+  sketch.zones([("West", 6), ("Middle", 4), ("East", 5)])
+    .in_a_row(meters: [10, 20])
+    .border("West", "Middle")
+    .border("Middle", "East")
+    .team("Sales", 4, "West", :loud)
+    .team("Design", 3, "Middle")
+    .team("Support", 3, "East")
+    .team("Legal", 2, "East", :quiet)
+    .contact("Sales", "Support", trips: 5)
+    .contact("Sales", "Legal", trips: 1)
 }
+
+// Support, or Design, can join Sales without anyone making room.
+pub fn row_with_room_by_sales() -> Sketch { row_office().with_desks("West", 7) }
+
+// Support sits with Sales today, where there aren't desks for both.
+pub fn row_with_west_overfull() -> Sketch { row_office().with_team_in("Support", "West") }
+
+// Sales sits in the middle today, where it has desks but disturbs Legal.
+pub fn row_with_noise_clash() -> Sketch {
+  row_office().with_desks("Middle", 7).with_team_in("Sales", "Middle")
+}
+
+// There are 10 desks for 12 people, so there's no plan.
+pub fn row_with_too_few_desks() -> Sketch { row_office().with_desks("West", 1) }
 
 // One need of each kind for that office. Today's layout meets just the first and the last.
 pub const five_needs = `
@@ -97,6 +99,4 @@ pub fn with_random_needs(office: Office, seed: u64, count: Size) -> Office {
 
 pub fn measured(office: Office) -> Floor { Floor(office, old_module.distances(office)) }
 
-pub fn row_floor() -> Floor { measured(office_file.parse(row_office)) }
-
-pub fn row_floor_with(needs: Str) -> Floor { measured(office_file.parse(row_office_with(needs))) }
+pub fn row_floor() -> Floor { row_office().floor() }

@@ -1,4 +1,4 @@
-import ./samples { five_needs, row_floor, row_floor_with }
+import ./samples { five_needs, row_floor, row_office }
 
 // The teams are Sales (loud), Design, Support and Legal (quiet).
 test "scores that were worked out by hand" {
@@ -16,7 +16,7 @@ test "a quiet team in a loud team's own zone is a clash" {
 }
 
 test "each unmet need counts once, and `alone` once for each team in the way" {
-  floor = row_floor_with(five_needs)
+  floor = row_office().need(five_needs).floor()
   expect floor.recount([0, 2, 1, 2]).unmet == 0
   expect floor.recount([0, 1, 2, 2]).unmet == 3
   expect floor.recount([1, 1, 1, 1]).unmet == 6

@@ -1,4 +1,3 @@
-import ./office_file
 import ./samples { row_office }
 
 // Floyd and Warshall's algorithm.
@@ -49,7 +48,7 @@ test "the true table passes, and no other that differs in one distance does" (
 }
 
 test "two zones that are 0 meters apart can't vouch for each other" {
-  sample = office_file.parse(row_office.replace(`"meters": 20`, `"meters": 0`))
+  sample = row_office().with_meters("Middle", "East", 0).office()
   expect are_shortest(sample, [[0, 10, 10], [10, 0, 0], [10, 0, 0]])
   expect not are_shortest(sample, [[0, 7, 7], [10, 0, 0], [10, 0, 0]])
 }

@@ -1,5 +1,4 @@
-import ../office_file
-import ../samples { measured, row_floor, row_office }
+import ../samples { row_floor, row_office }
 
 test "a tabu change is made if it sets a record" {
   floor = row_floor()
@@ -9,13 +8,14 @@ test "a tabu change is made if it sets a record" {
 }
 
 test "of two changes that save as much walking, the one that moves fewer people is made" {
-  // There's room for Sales (4 people) to join Support (3), or for Support to join Sales.
-  roomy = row_office
-    .replace(`"desks": 6`, `"desks": 9`)
-    .replace(`"desks": 5`, `"desks": 9`)
-    .replace(`"quiet"`, `"normal"`)
-    .replace(`"trips": 1`, `"trips": 0`)
-  floor = measured(office_file.parse(roomy))
+  // There's room for Sales (4 people) to join Support (3), or for Support to join Sales. Legal
+  // neither minds the noise nor draws Sales toward it.
+  floor = row_office()
+    .with_desks("West", 9)
+    .with_desks("East", 9)
+    .with_noise("Legal", :normal)
+    .with_trips("Sales", "Legal", 0)
+    .floor()
   expect found(floor, max_moved: 4, steps: 1)
     == Score { walking: 0, clashes: 0, deskless: 0, unmet: 0, moved: 3 }
 }

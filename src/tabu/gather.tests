@@ -1,12 +1,12 @@
 import ../office { Team }
-import ../office_file
 import ../pair_table { PairTable }
 import ../samples { measured, row_office }
 
 // The row office with plenty of desks, and five more teams in the middle, numbered from 4. Each two
 // of them have to share a zone, and make this many trips. Nobody else makes any.
 fn tied_office(trips: Size) -> Office {
-  row = office_file.parse(row_office.replace(`"desks": `, `"desks": 2`))
+  var row = row_office().office()
+  for edit zone in row.zones { zone.desks += 20 }
   tied = List.filled_by(5, at => Team { name: "Tied {at}", people: 2, noise: :normal, today: 1 })
   var sample = Office { ..row, teams: row.teams + tied, trips: PairTable(9) }
   for a in 4..9 {

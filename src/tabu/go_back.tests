@@ -1,5 +1,4 @@
-import ../office_file
-import ../samples { measured, row_floor, row_office }
+import ../samples { row_floor, row_with_too_few_desks }
 
 test "a search that has broken the rules for too long goes back to its best layout" {
   floor = row_floor()
@@ -13,7 +12,7 @@ test "a search that has broken the rules for too long goes back to its best layo
 }
 
 test "a search that has never kept the rules waits longer, and then goes back to today's layout" {
-  floor = measured(office_file.parse(row_office.replace(`"desks": 6`, `"desks": 1`)))
+  floor = row_with_too_few_desks().floor()
   var state = Search(floor, max_moved: 12, seed: 1)
   for _ in 0..max_steps_astray + 7 { state.step() }
   expect state.steps_astray == max_steps_astray + 7

@@ -1,6 +1,6 @@
 import ../office { Team, Walkway }
 import ../pair_table { PairTable }
-import ../samples { measured, random_office, row_floor_with }
+import ../samples { measured, random_office, row_office }
 
 // Zones of 30 desks in a row, and teams that make many trips.
 fn roomy_office(seed: u64, zone_count: Size, team_count: Size) -> Office {
@@ -54,7 +54,7 @@ test "adding teams that make few trips, on new desks, doesn't spoil the plan" {
 }
 
 test "a search that finds no plan doesn't end on a layout that it has just shaken" {
-  floor = row_floor_with(`{"team": "Legal", "never_in": ["West", "Middle", "East"]}`)
+  floor = row_office().need(`{"team": "Legal", "never_in": ["West", "Middle", "East"]}`).floor()
   var state = Search(floor, max_moved: 12, seed: 1)
   for _ in 0..steps_between_shakes { state.step(may_shake: false) }
   expect search(floor, max_moved: 12, steps_between_shakes, seed: 1).layout == state.tally.layout
