@@ -9,59 +9,15 @@ import ./sketch { Sketch }
 const no_reason =
   "; the search may have missed one, so try another --seed or a higher --max-moved\n"
 
-fn with_tool(scene: fn()) { scenarios.run(main, autostart: false, scene) }
+pub fn with_tool(scene: fn()) { scenarios.run(main, autostart: false, scene) }
 
-fn plan_for_file(file: Str, options: Str) -> CommandResult {
+pub fn plan_for_file(file: Str, options: Str) -> CommandResult {
   write_file("office.json", file)
   run_command("office.json {options}")
 }
 
-fn plan_for(office: Sketch, options: Str) -> CommandResult { plan_for_file(office.file(), options) }
-
-test "prints the layouts' scores and the seating plan" with scenarios {
-  expected = """
-    Layout        Meters a week  People moved  Rules
-    Today                   180             0  kept
-    Tabu search              80             6  kept
-    Random swaps             80             6  kept
-
-    Accepted: Tabu search
-    People moved: 6 of 12 (at most 6 allowed)
-
-    Zone    Desks used  Team           People  Moves from
-    West        4 of 6  Sales (loud)        4
-    Middle      3 of 4  Support             3  East
-    East        5 of 5  Design              3  Middle
-                        Legal (quiet)       2
-
-    """
-  with_tool(() => {
-    expect plan_for(row_office(), "--max-moved 6") == CommandResult { stdout: expected }
-  })
-}
-
-test "an empty zone is listed only if it has desks" with scenarios {
-  // Everyone fits in the west, and nobody minds the noise there.
-  office = row_office().with_desks("West", 12).with_desks("Middle", 0).with_noise("Legal", :normal)
-  expected = """
-    Zone  Desks used  Team          People  Moves from
-    West    12 of 12  Sales (loud)       4
-                      Design             3  Middle
-                      Support            3  East
-                      Legal              2  East
-    East      0 of 5
-
-    """
-  with_tool(() => {
-    expect plan_for(office, "--max-moved 8").stdout.split_text("\n\n").last() == expected
-  })
-}
-
-test "everyone stays if nobody may move" with scenarios {
-  with_tool(() => {
-    expect plan_for(row_office(), "--max-moved 0").stdout
-      .contains("Accepted: Today\nPeople moved: 0 ")
-  })
+pub fn plan_for(office: Sketch, options: Str) -> CommandResult {
+  plan_for_file(office.file(), options)
 }
 
 test "says what's broken, and shows no plan, if it finds none" with scenarios {
@@ -75,14 +31,6 @@ test "says what's broken, and shows no plan, if it finds none" with scenarios {
     noisy = plan_for(row_with_noise_clash(), "--max-moved 1")
     expect noisy.exit_code == 1
     expect noisy.stdout.contains("broken: Legal (quiet) borders Sales (loud)\n")
-  })
-}
-
-test "a layout from Python that moves too many people isn't accepted" with scenarios {
-  Seating.random_swaps.answer_next([0, 2, 1, 2])
-  with_tool(() => {
-    output = plan_for(row_office(), "--max-moved 1").stdout
-    expect output.contains("6  broken: too many people move") and output.contains("Accepted: Today")
   })
 }
 
@@ -115,49 +63,6 @@ test "a mistake in the input exits with 2" with scenarios {
     expect plan_for_file("[", "--max-moved 1").exit_code == 2
     expect plan_for(row_office(), "--max-moved -1").exit_code == 2
     expect plan_for(row_office(), "").exit_code == 2
-  })
-}
-
-test "an empty office has an empty plan" with scenarios {
-  empty = `{"zones": [], "walkways": [], "borders": [], "teams": [], "contacts": []}`
-  with_tool(() => {
-    expect plan_for_file(empty, "--max-moved 5").stdout.contains("People moved: 0 of 0 ")
-  })
-}
-
-test "an overfull zone is mended, even though that means more walking" with scenarios {
-  crowded = row_with_west_overfull()
-  with_tool(() => {
-    output = plan_for(crowded, "--max-moved 3").stdout
-    expect output.lines()[1..3] == [
-      "Today                    30             0  broken: West has 7 people and 6 desks",
-      "Tabu search             180             3  kept",
-    ]
-    expect output.contains("Accepted: Tabu search")
-  })
-}
-
-test "the largest numbers that a file may hold give exact figures" with scenarios {
-  // Its meters times its trips is 2^56, and so is the sum of its people.
-  huge = `
-    {
-      "zones": [{"name": "A", "desks": 72057594037927936}, {"name": "B", "desks": 1}],
-      "walkways": [{"between": ["A", "B"], "meters": 268435456}],
-      "borders": [],
-      "teams": [
-        {"name": "Many", "people": 72057594037927935, "zone": "A"},
-        {"name": "One", "people": 1, "zone": "B"}
-      ],
-      "contacts": [{"between": ["Many", "One"], "trips": 268435456}]
-    }
-    `
-  with_tool(() => {
-    output = plan_for_file(huge, "--max-moved 1 --steps 500 --swaps 10").stdout
-    expect output.lines()[1..3] == [
-      "Today         72,057,594,037,927,936             0  kept",
-      "Tabu search                        0             1  kept",
-    ]
-    expect output.contains("People moved: 1 of 72057594037927936 (at most 1 allowed)")
   })
 }
 
