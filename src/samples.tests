@@ -44,6 +44,15 @@ pub const five_needs = `
   {"between": ["Sales", "Legal"], "min_meters": 30}
   `
 
+// Four zones in a row, with these desks and no teams yet. No noise reaches the annex.
+pub fn wing(desks: [Size; 4]) -> Sketch {
+  [north, middle, south, annex] = desks
+  sketch.zones([("North", north), ("Middle", middle), ("South", south), ("Annex", annex)])
+    .in_a_row(meters: [10, 15, 20])
+    .border("North", "Middle")
+    .border("Middle", "South")
+}
+
 // Makes up an office. Its layout today may break either rule, and it may have none that doesn't.
 pub fn random_office(seed: u64, zone_count: Size, team_count: Size) -> Office {
   var rng = random.new(seed)
