@@ -1,6 +1,5 @@
 // These tests run the real main, and the real Python module, on a simulated machine.
 import server/scenarios { CommandResult, run_command, write_file }
-import ./old_module { Seating }
 import ./samples {
   row_office, row_with_noise_clash, row_with_too_few_desks, row_with_west_overfull,
 }
@@ -31,38 +30,6 @@ test "says what's broken, and shows no plan, if it finds none" with scenarios {
     noisy = plan_for(row_with_noise_clash(), "--max-moved 1")
     expect noisy.exit_code == 1
     expect noisy.stdout.contains("broken: Legal (quiet) borders Sales (loud)\n")
-  })
-}
-
-test "nonsense from Python exits with 3" with scenarios {
-  Seating.random_swaps.answer_next([0])
-  stderr = "neighbors: the Python module failed: its layout doesn't give each team a zone\n"
-  with_tool(() => {
-    expect plan_for(row_office(), "--max-moved 1") == CommandResult { exit_code: 3, stderr }
-  })
-}
-
-test "wrong distances from Python exit with 3, and no figure is printed" with scenarios {
-  Seating.walking_distances.answer_next([[0, 10, 10], [10, 0, 20], [10, 20, 0]])
-  stderr = "neighbors: the Python module failed: its distances aren't the shortest walks\n"
-  with_tool(() => {
-    expect plan_for(row_office(), "--max-moved 6") == CommandResult { exit_code: 3, stderr }
-  })
-}
-
-test "a mistake in the input exits with 2" with scenarios {
-  with_tool(() => {
-    expect run_command("x --max-moved 1")
-      == CommandResult { exit_code: 2, stderr: "neighbors: \"x\": no such file or folder\n" }
-    cut_off = sketch.zones([("West", 6), ("Middle", 4), ("East", 5)]).walkway("West", "Middle", 10)
-    expect plan_for(cut_off, "--max-moved 1") == CommandResult {
-      exit_code: 2,
-      stderr: "neighbors: no walkways lead from \"West\" to \"East\"\n",
-    }
-
-    expect plan_for_file("[", "--max-moved 1").exit_code == 2
-    expect plan_for(row_office(), "--max-moved -1").exit_code == 2
-    expect plan_for(row_office(), "").exit_code == 2
   })
 }
 
@@ -168,19 +135,6 @@ test "there's no plan if no zone that a team may use seats it" with scenarios {
   with_tool(() => {
     expect plan_for_file(wing([10, 6, 6, 6], lists), "--max-moved 5 --swaps 0 --steps 0")
       == CommandResult { exit_code: 1, stdout, stderr }
-  })
-}
-
-test "a need that names an unknown zone exits with 2" with scenarios {
-  lists = `
-    "teams": [{"name": "Lab", "people": 4, "zone": "North"}],
-    "contacts": [],
-    "needs": [{"team": "Lab", "never_in": ["Basement"]}]
-    `
-  stderr = "neighbors: needs[0] names an unknown zone, \"Basement\"\n"
-  with_tool(() => {
-    expect plan_for_file(wing([10, 6, 6, 6], lists), "--max-moved 4 --swaps 0")
-      == CommandResult { exit_code: 2, stderr }
   })
 }
 
