@@ -5,9 +5,6 @@ import ./samples {
 }
 import ./sketch { Sketch }
 
-const no_reason =
-  "; the search may have missed one, so try another --seed or a higher --max-moved\n"
-
 pub fn with_tool(scene: fn()) { scenarios.run(main, autostart: false, scene) }
 
 pub fn plan_for_file(file: Str, options: Str) -> CommandResult {
@@ -17,20 +14,6 @@ pub fn plan_for_file(file: Str, options: Str) -> CommandResult {
 
 pub fn plan_for(office: Sketch, options: Str) -> CommandResult {
   plan_for_file(office.file(), options)
-}
-
-test "says what's broken, and shows no plan, if it finds none" with scenarios {
-  with_tool(() => {
-    crowded = plan_for(row_with_too_few_desks(), "--max-moved 12")
-    expect crowded.exit_code == 1 and not crowded.stdout.contains("Accepted")
-    expect crowded.stdout.contains("broken: West has 4 people and 1 desk\n")
-    expect crowded.stderr
-      == "neighbors: found no plan that keeps the rules and moves at most 12 people{no_reason}"
-
-    noisy = plan_for(row_with_noise_clash(), "--max-moved 1")
-    expect noisy.exit_code == 1
-    expect noisy.stdout.contains("broken: Legal (quiet) borders Sales (loud)\n")
-  })
 }
 
 test "a team isn't told to move if it could as well stay" with scenarios {
@@ -79,100 +62,6 @@ fn wing(desks: [Int], lists: Str) -> Text {
     "borders": [["North", "Middle"], ["Middle", "South"]]
     `
   "\{\"zones\": [{zones.join(", ")}], {ways}, {lists}}"
-}
-
-test "there's no plan if the needs move more people than allowed" with scenarios {
-  lists = `
-    "teams": [
-      {"name": "Lab", "people": 4, "zone": "North"},
-      {"name": "Legal", "people": 3, "zone": "North"}
-    ],
-    "contacts": [{"between": ["Lab", "Legal"], "trips": 5}],
-    "needs": [
-      {"team": "Lab", "only_in": ["Annex"]},
-      {"team": "Lab", "never_in": ["North"]},
-      {"team": "Legal", "never_in": ["North"]}
-    ]
-    `
-  stdout = """
-    Layout        Meters a week  People moved  Rules
-    Today                     0             0  broken: needs Lab only in Annex
-    Tabu search               0             0  broken: needs Lab only in Annex
-    Random swaps              0             0  broken: needs Lab only in Annex
-
-    Need                  Today
-    Lab only in Annex     North (broken)
-    Lab never in North    North (broken)
-    Legal never in North  North (broken)
-
-    """
-  stderr = "neighbors: found no plan that keeps the rules and moves at most 6 people; "
-    + "the needs move at least 7\n"
-  with_tool(() => {
-    expect plan_for_file(wing([10, 6, 6, 6], lists), "--max-moved 6 --swaps 0 --steps 0")
-      == CommandResult { exit_code: 1, stdout, stderr }
-  })
-}
-
-test "there's no plan if no zone that a team may use seats it" with scenarios {
-  lists = `
-    "teams": [{"name": "Lab", "people": 9, "zone": "North"}],
-    "contacts": [],
-    "needs": [{"team": "Lab", "only_in": ["South", "Annex"]}]
-    `
-  stdout = """
-    Layout        Meters a week  People moved  Rules
-    Today                     0             0  broken: needs Lab only in South or Annex
-    Tabu search               0             0  broken: needs Lab only in South or Annex
-    Random swaps              0             0  broken: needs Lab only in South or Annex
-
-    Need                        Today
-    Lab only in South or Annex  North (broken)
-
-    """
-  stderr = "neighbors: found no plan that keeps the rules and moves at most 5 people; "
-    + "no zone that Lab may use seats 9\n"
-  with_tool(() => {
-    expect plan_for_file(wing([10, 6, 6, 6], lists), "--max-moved 5 --swaps 0 --steps 0")
-      == CommandResult { exit_code: 1, stdout, stderr }
-  })
-}
-
-test "the needs' numbers and the reasons' have thousands commas" with scenarios {
-  lists = `
-    "teams": [
-      {"name": "Lab", "people": 1200, "zone": "North"}, {"name": "Legal", "people": 3, "zone": "Annex"}
-    ],
-    "contacts": [],
-    "needs": [
-      {"team": "Lab", "never_in": ["North"]},
-      {"between": ["Lab", "Legal"], "max_meters": 1000},
-      {"between": ["Legal", "Lab"], "min_meters": 2000}
-    ]
-    `
-  (desks, reason) = each(
-    (1199, "; no zone that Lab may use seats 1,200\n"),
-    (1200, "; the needs move at least 1,200\n"),
-  )
-  office = wing([1200, desks, 0, 3], lists).replace(`"meters": 20}`, `"meters": 2000}`)
-  with_tool(() => {
-    outcome = plan_for_file(office, "--max-moved 9 --steps 10 --swaps 0")
-    expect outcome.stderr.ends_with(reason)
-    expect outcome.stdout.lines()[7..] == [
-      "Lab at most 1,000 m from Legal   2,025 m (broken)",
-      "Legal at least 2,000 m from Lab  2,025 m",
-    ]
-  })
-}
-
-test "needs that contradict each other just leave no plan" with scenarios {
-  needs = `{"team": "Legal", "alone": true}, {"between": ["Legal", "Design"], "max_meters": 0}`
-  with_tool(() => {
-    outcome = plan_for(row_office().need(needs), "--max-moved 12")
-    expect outcome.exit_code == 1
-    expect outcome.stderr
-      == "neighbors: found no plan that keeps the rules and moves at most 12 people{no_reason}"
-  })
 }
 
 test "a move that saves too little for its people is left out" with scenarios {
@@ -557,77 +446,6 @@ test "teams with no contacts don't make the plan move more people" with scenario
     """
   with_tool(() => {
     expect plan_for_file(office, "--max-moved 28 --swaps 0") == CommandResult { stdout }
-  })
-}
-
-// T2 has to go to B, so T3 has to leave for A, where there's only room once T1 has gone too.
-const tight_office = `
-  {
-    "zones": [
-      {"name": "A", "desks": 29}, {"name": "B", "desks": 26}, {"name": "C", "desks": 15},
-      {"name": "D", "desks": 24}
-    ],
-    "walkways": [
-      {"between": ["A", "B"], "meters": 16}, {"between": ["C", "D"], "meters": 9},
-      {"between": ["A", "C"], "meters": 22}, {"between": ["B", "D"], "meters": 19}
-    ],
-    "borders": [],
-    "teams": [
-      {"name": "T0", "people": 5, "zone": "A"}, {"name": "T1", "people": 10, "zone": "A"},
-      {"name": "T2", "people": 7, "zone": "A"}, {"name": "T3", "people": 20, "zone": "B"},
-      {"name": "T4", "people": 4, "zone": "B"}, {"name": "T5", "people": 7, "zone": "C"},
-      {"name": "T6", "people": 10, "zone": "D"}, {"name": "T7", "people": 10, "zone": "D"}
-    ],
-    "contacts": [{"between": ["T1", "T5"], "trips": 5}],
-    "needs": [{"team": "T2", "only_in": ["B"]}]
-  }
-  `
-
-test "a small office gets its plan of three moves, at a tight limit" with scenarios {
-  stdout = """
-    Layout        Meters a week  People moved  Rules
-    Today                   110             0  broken: needs T2 only in B
-    Tabu search             140            37  kept
-    Random swaps            110             0  broken: needs T2 only in B
-
-    Accepted: Tabu search
-    People moved: 37 of 73 (at most 37 allowed)
-
-    Zone  Desks used  Team  People  Moves from
-    A       25 of 29  T0         5
-                      T3        20  B
-    B       21 of 26  T1        10  A
-                      T2         7  A
-                      T4         4
-    C        7 of 15  T5         7
-    D       20 of 24  T6        10
-                      T7        10
-
-    Need          Today       Plan
-    T2 only in B  A (broken)  B
-
-    """
-  with_tool(() => {
-    expect plan_for_file(tight_office, "--max-moved 37 --swaps 0") == CommandResult { stdout }
-    expect plan_for_file(tight_office, "--max-moved 46 --swaps 0").exit_code == 0
-  })
-}
-
-test "with no plan and no reason, it says that the search may have missed one" with scenarios {
-  stdout = """
-    Layout        Meters a week  People moved  Rules
-    Today                   110             0  broken: needs T2 only in B
-    Tabu search             110             0  broken: needs T2 only in B
-    Random swaps            110             0  broken: needs T2 only in B
-
-    Need          Today
-    T2 only in B  A (broken)
-
-    """
-  stderr = "neighbors: found no plan that keeps the rules and moves at most 36 people{no_reason}"
-  with_tool(() => {
-    expect plan_for_file(tight_office, "--max-moved 36 --steps 0 --swaps 0")
-      == CommandResult { exit_code: 1, stdout, stderr }
   })
 }
 

@@ -53,6 +53,26 @@ pub fn wing(desks: [Size; 4]) -> Sketch {
     .border("Middle", "South")
 }
 
+// Lab has to go south, so Sales has to leave for the north, where there's only room once Apps has
+// gone too. Those three moves take 37 people.
+pub fn tight_office() -> Sketch {
+  sketch.zones([("North", 29), ("South", 26), ("Loft", 15), ("Annex", 24)])
+    .walkway("North", "South", meters: 16)
+    .walkway("Loft", "Annex", meters: 9)
+    .walkway("North", "Loft", meters: 22)
+    .walkway("South", "Annex", meters: 19)
+    .team("Design", 5, "North")
+    .team("Apps", 10, "North")
+    .team("Lab", 7, "North")
+    .team("Sales", 20, "South")
+    .team("Legal", 4, "South")
+    .team("Data", 7, "Loft")
+    .team("Finance", 10, "Annex")
+    .team("Support", 10, "Annex")
+    .contact("Apps", "Data", trips: 5)
+    .need(`{"team": "Lab", "only_in": ["South"]}`)
+}
+
 // Makes up an office. Its layout today may break either rule, and it may have none that doesn't.
 pub fn random_office(seed: u64, zone_count: Size, team_count: Size) -> Office {
   var rng = random.new(seed)
