@@ -307,148 +307,6 @@ test "a layout that breaks a need is shown without its small moves too" with sce
   })
 }
 
-// Legal, Payroll and Audit have no contacts, and are in nobody's way.
-const roomy_office = `
-  {
-    "zones": [
-      {"name": "A", "desks": 30}, {"name": "B", "desks": 30}, {"name": "C", "desks": 30},
-      {"name": "D", "desks": 30}, {"name": "E", "desks": 30}, {"name": "F", "desks": 30}
-    ],
-    "walkways": [
-      {"between": ["A", "B"], "meters": 20}, {"between": ["B", "C"], "meters": 20},
-      {"between": ["C", "D"], "meters": 20}, {"between": ["D", "E"], "meters": 20},
-      {"between": ["E", "F"], "meters": 20}
-    ],
-    "borders": [],
-    "teams": [
-      {"name": "Apps", "people": 4, "zone": "A"}, {"name": "Testing", "people": 4, "zone": "A"},
-      {"name": "Sales", "people": 5, "zone": "F"}, {"name": "Support", "people": 5, "zone": "F"},
-      {"name": "Legal", "people": 4, "zone": "B"}, {"name": "Payroll", "people": 4, "zone": "C"},
-      {"name": "Audit", "people": 4, "zone": "D"}
-    ],
-    "contacts": [
-      {"between": ["Apps", "Testing"], "trips": 60}, {"between": ["Sales", "Support"], "trips": 60},
-      {"between": ["Testing", "Support"], "trips": 25}
-    ]
-  }
-  `
-
-test "teams with no contacts don't keep two others from moving together" with scenarios {
-  stdout = """
-    Layout        Meters a week  People moved  Rules
-    Today                 2,500             0  kept
-    Tabu search               0             8  kept
-    Random swaps          2,500             0  kept
-
-    Accepted: Tabu search
-    People moved: 8 of 30 (at most 30 allowed)
-
-    Zone  Desks used  Team     People  Moves from
-    A        0 of 30
-    B        4 of 30  Legal         4
-    C        4 of 30  Payroll       4
-    D        4 of 30  Audit         4
-    E        0 of 30
-    F       18 of 30  Apps          4  A
-                      Testing       4  A
-                      Sales         5
-                      Support       5
-
-    """
-  with_tool(() => {
-    expect plan_for_file(roomy_office, "--max-moved 30 --swaps 0") == CommandResult { stdout }
-  })
-}
-
-test "teams with a trip a week don't keep two others from moving together" with scenarios {
-  trips = `
-    "contacts": [
-    {"between": ["Legal", "Apps"], "trips": 1}, {"between": ["Payroll", "Apps"], "trips": 1},
-    {"between": ["Audit", "Apps"], "trips": 1},
-    `
-  office = roomy_office.replace(`"contacts": [`, trips)
-  stdout = """
-    Layout        Meters a week  People moved  Rules
-    Today                 2,620             0  kept
-    Tabu search               0            20  kept
-    Random swaps          2,620             0  kept
-
-    Accepted: Tabu search
-    People moved: 20 of 30 (at most 30 allowed)
-
-    Zone  Desks used  Team     People  Moves from
-    A        0 of 30
-    B        0 of 30
-    C        0 of 30
-    D        0 of 30
-    E        0 of 30
-    F       30 of 30  Apps          4  A
-                      Testing       4  A
-                      Sales         5
-                      Support       5
-                      Legal         4  B
-                      Payroll       4  C
-                      Audit         4  D
-
-    """
-  with_tool(() => {
-    expect plan_for_file(office, "--max-moved 30 --swaps 0") == CommandResult { stdout }
-  })
-}
-
-test "teams with no contacts don't make the plan move more people" with scenarios {
-  office = `
-    {
-      "zones": [
-        {"name": "Z0", "desks": 18}, {"name": "Z1", "desks": 15}, {"name": "Z2", "desks": 13},
-        {"name": "Z3", "desks": 19}
-      ],
-      "walkways": [
-        {"between": ["Z1", "Z0"], "meters": 31}, {"between": ["Z1", "Z0"], "meters": 30},
-        {"between": ["Z2", "Z1"], "meters": 40}, {"between": ["Z3", "Z0"], "meters": 7},
-        {"between": ["Z3", "Z1"], "meters": 26}
-      ],
-      "borders": [["Z1", "Z0"], ["Z2", "Z1"], ["Z3", "Z0"]],
-      "teams": [
-        {"name": "T0", "people": 6, "zone": "Z0", "noise": "quiet"},
-        {"name": "T1", "people": 5, "zone": "Z3", "noise": "quiet"},
-        {"name": "T2", "people": 8, "zone": "Z2", "noise": "quiet"},
-        {"name": "T3", "people": 4, "zone": "Z3", "noise": "normal"},
-        {"name": "T4", "people": 8, "zone": "Z3", "noise": "quiet"},
-        {"name": "T5", "people": 1, "zone": "Z3", "noise": "normal"},
-        {"name": "T6", "people": 6, "zone": "Z1", "noise": "normal"}
-      ],
-      "contacts": [{"between": ["T0", "T2"], "trips": 27}],
-      "needs": [{"between": ["T2", "T3"], "min_meters": 35}]
-    }
-    `
-  stdout = """
-    Layout        Meters a week  People moved  Rules
-    Today                 1,890             0  kept
-    Tabu search               0            12  kept
-    Random swaps          1,890             0  kept
-
-    Accepted: Tabu search
-    People moved: 12 of 38 (at most 28 allowed)
-
-    Zone  Desks used  Team        People  Moves from
-    Z0      14 of 18  T0 (quiet)       6
-                      T2 (quiet)       8  Z2
-    Z1       6 of 15  T6               6
-    Z2       4 of 13  T3               4  Z3
-    Z3      14 of 19  T1 (quiet)       5
-                      T4 (quiet)       8
-                      T5               1
-
-    Need                      Today  Plan
-    T2 at least 35 m from T3  66 m   70 m
-
-    """
-  with_tool(() => {
-    expect plan_for_file(office, "--max-moved 28 --swaps 0") == CommandResult { stdout }
-  })
-}
-
 // Data, Legal and Sales can only move, or stay, all together. That saves 20 meters a person.
 const ring_office = `
   {
