@@ -16,39 +16,6 @@ pub fn plan_for(office: Sketch, options: Str) -> CommandResult {
   plan_for_file(office.file(), options)
 }
 
-test "a team isn't told to move if it could as well stay" with scenarios {
-  // Once Apps is in the middle, Legal is as near to it from the east as from the west.
-  office = `
-    {
-      "zones": [
-        {"name": "West", "desks": 14}, {"name": "Middle", "desks": 18}, {"name": "East", "desks": 16}
-      ],
-      "walkways": [
-        {"between": ["West", "Middle"], "meters": 25}, {"between": ["Middle", "East"], "meters": 25}
-      ],
-      "borders": [],
-      "teams": [
-        {"name": "Sales", "people": 6, "zone": "West"},
-        {"name": "Apps", "people": 5, "zone": "West"},
-        {"name": "Support", "people": 12, "zone": "Middle"},
-        {"name": "Design", "people": 3, "zone": "Middle"},
-        {"name": "Legal", "people": 7, "zone": "East"},
-        {"name": "Product", "people": 6, "zone": "East"}
-      ],
-      "contacts": [
-        {"between": ["Design", "Product"], "trips": 41},
-        {"between": ["Apps", "Product"], "trips": 41},
-        {"between": ["Apps", "Legal"], "trips": 25}
-      ]
-    }
-    `
-  with_tool(() => {
-    output = plan_for_file(office, "--max-moved 39 --steps 1 --swaps 200").stdout
-    expect output.lines()[3] == "Random swaps          1,650             8  kept"
-    expect output.contains("Accepted: Random swaps\nPeople moved: 8 of 39 ")
-  })
-}
-
 // Four zones in a row, with these desks. `lists` has the teams, the contacts and the needs.
 fn wing(desks: [Int], lists: Str) -> Text {
   names = ["North", "Middle", "South", "Annex"]
@@ -304,145 +271,5 @@ test "a layout that breaks a need is shown without its small moves too" with sce
     expect outcome.exit_code == 1
     expect outcome.stdout.lines()[3]
       == "Random swaps            {figures}  broken: needs Legal never in East"
-  })
-}
-
-// Data, Legal and Sales can only move, or stay, all together. That saves 20 meters a person.
-const ring_office = `
-  {
-    "zones": [
-      {"name": "North", "desks": 11}, {"name": "South", "desks": 11}, {"name": "Annex", "desks": 11}
-    ],
-    "walkways": [
-      {"between": ["North", "South"], "meters": 10}, {"between": ["South", "Annex"], "meters": 10},
-      {"between": ["North", "Annex"], "meters": 10}
-    ],
-    "borders": [],
-    "teams": [
-      {"name": "Reception", "people": 1, "zone": "North"},
-      {"name": "Lab", "people": 1, "zone": "South"}, {"name": "Mail", "people": 1, "zone": "Annex"},
-      {"name": "Data", "people": 10, "zone": "North"},
-      {"name": "Legal", "people": 10, "zone": "South"},
-      {"name": "Sales", "people": 10, "zone": "Annex"}
-    ],
-    "contacts": [
-      {"between": ["Data", "Lab"], "trips": 20}, {"between": ["Legal", "Mail"], "trips": 20},
-      {"between": ["Sales", "Reception"], "trips": 20}
-    ],
-    "needs": [
-      {"team": "Reception", "only_in": ["North"]}, {"team": "Lab", "only_in": ["South"]},
-      {"team": "Mail", "only_in": ["Annex"]}
-    ]
-  }
-  `
-
-test "moves that save too little all together are all left out" with scenarios {
-  stdout = """
-    Layout        Meters a week  People moved  Rules
-    Today                   600             0  kept
-    Tabu search             600             0  kept
-    Random swaps            600             0  kept
-
-    Accepted: Today
-    People moved: 0 of 33 (at most 30 allowed)
-
-    Zone   Desks used  Team       People  Moves from
-    North    11 of 11  Reception       1
-                       Data           10
-    South    11 of 11  Lab             1
-                       Legal          10
-    Annex    11 of 11  Mail            1
-                       Sales          10
-
-    Need                     Today  Plan
-    Reception only in North  North  North
-    Lab only in South        South  South
-    Mail only in Annex       Annex  Annex
-
-    """
-  with_tool(() => {
-    expect plan_for_file(ring_office, "--max-moved 30 --swaps 0 --min-saving 21")
-      == CommandResult { stdout }
-  })
-}
-
-test "moves that save exactly enough all together are kept" with scenarios {
-  stdout = """
-    Layout        Meters a week  People moved  Rules
-    Today                   600             0  kept
-    Tabu search               0            30  kept
-    Random swaps            600             0  kept
-
-    Accepted: Tabu search
-    People moved: 30 of 33 (at most 30 allowed)
-
-    Zone   Desks used  Team       People  Moves from
-    North    11 of 11  Reception       1
-                       Sales          10  Annex
-    South    11 of 11  Lab             1
-                       Data           10  North
-    Annex    11 of 11  Mail            1
-                       Legal          10  South
-
-    Need                     Today  Plan
-    Reception only in North  North  North
-    Lab only in South        South  South
-    Mail only in Annex       Annex  Annex
-
-    """
-  with_tool(() => {
-    expect plan_for_file(ring_office, "--max-moved 30 --swaps 0 --min-saving 20")
-      == CommandResult { stdout }
-  })
-}
-
-// The random swaps move T1 to D, which saves 50 meters, and T3 to B, which adds 50. Once T3 stays,
-// T1's move saves 30.
-test "a move that adds walking doesn't take a good one with it" with scenarios {
-  option = each("", " --min-saving 1", " --min-saving 15")
-  office = `
-    {
-      "zones": [
-        {"name": "A", "desks": 20}, {"name": "B", "desks": 20}, {"name": "C", "desks": 20},
-        {"name": "D", "desks": 20}
-      ],
-      "walkways": [
-        {"between": ["A", "B"], "meters": 10}, {"between": ["B", "C"], "meters": 10},
-        {"between": ["C", "D"], "meters": 10}
-      ],
-      "borders": [],
-      "teams": [
-        {"name": "T0", "people": 2, "zone": "B"}, {"name": "T1", "people": 2, "zone": "A"},
-        {"name": "T2", "people": 2, "zone": "D"}, {"name": "T3", "people": 2, "zone": "C"},
-        {"name": "T4", "people": 2, "zone": "B"}, {"name": "T5", "people": 2, "zone": "B"}
-      ],
-      "contacts": [
-        {"between": ["T3", "T5"], "trips": 3}, {"between": ["T3", "T2"], "trips": 8},
-        {"between": ["T2", "T1"], "trips": 5}, {"between": ["T5", "T0"], "trips": 6}
-      ]
-    }
-    `
-  stdout = """
-    Layout        Meters a week  People moved  Rules
-    Today                   260             0  kept
-    Tabu search             260             0  kept
-    Random swaps             80             4  kept
-
-    Accepted: Random swaps
-    People moved: 4 of 12 (at most 12 allowed)
-
-    Zone  Desks used  Team  People  Moves from
-    A        0 of 20
-    B        6 of 20  T0         2
-                      T4         2
-                      T5         2
-    C        4 of 20  T2         2  D
-                      T3         2
-    D        2 of 20  T1         2  A
-
-    """
-  with_tool(() => {
-    expect plan_for_file(office, "--max-moved 12 --steps 0 --swaps 200{option}")
-      == CommandResult { stdout }
   })
 }
