@@ -5,7 +5,8 @@ import random
 import sys
 
 sys.dont_write_bytecode = True
-from audit import audit, grid_office, plant_needs, random_need, small_office
+from audit import audit
+from offices import grid_office, plant_needs, random_need, small_office
 
 
 def spared(office, max_moved, steps, min_saving):
