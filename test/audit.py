@@ -118,7 +118,7 @@ def check_plan(office, max_moved, min_saving, rows, score):
     assert seats.keys() == seats_today(office).keys()
     assert rows == expected_plan(office, seats)
     assert verdict(office, seats) == "kept"
-    assert not min_saving or not list(model.moves_to_leave_out(office, seats, min_saving))
+    assert not list(model.moves_to_leave_out(office, seats, min_saving))
 
     # The movers go by the last column, so that's where the people moved are counted.
     moved = sum(int(size) for _, _, _, size, origin in rows if origin)

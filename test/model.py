@@ -96,6 +96,10 @@ def moves_to_leave_out(office, seats, min_saving):
     meters = distances(office)
     planned = walking(office, seats, meters)
     movers = [team for team in office["teams"] if seats[team["name"]] != team["zone"]]
+
+    # New teams can't stay in a zone with no desks, and hundreds of them would make too many pairs.
+    with_desks = {zone["name"] for zone in office["zones"] if zone["desks"]}
+    movers = [team for team in movers if team["zone"] in with_desks]
     for teams in [*combinations(movers, 1), *combinations(movers, 2)]:
         staying = seats | {team["name"]: team["zone"] for team in teams}
         saving = walking(office, staying, meters) - planned
