@@ -70,6 +70,7 @@ proof fn nothing_is_unmet(floor: Floor, layout: [Size], count: Int) {
   if count > 0 {
     nothing_is_unmet(floor, layout, count - 1)
     if floor.office.needs[count - 1] is :alone(team) {
+      // This is the one need whose shortfall is a count, and not just 0 or 1.
       has_no_company(layout, team, zone_of(layout, team), layout.size)
     }
   }
